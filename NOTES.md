@@ -1,0 +1,18 @@
+# Notes
+
+## Open questions
+- **Is a color just dark or light?** SPEC.md has no scale of darkness, so the planner marks each
+  color as one or the other. Black to navy needs no full purge if both are marked dark.
+- **May any color be a flush color?** SPEC.md doesn't set some apart, so any color of the palette
+  may be one.
+
+## Rules that must always hold
+1. No trace of a dark color reaches a light one: every dark-to-light step is a full purge, unless
+   the test-booth function was used.
+2. A path can be run as it stands: it leads from the current color to the next one, by purges that
+   are in the table, at the table's prices.
+3. The cost that I'm quoted is the sum of the path's steps.
+4. No path in the table is cheaper than the one I get.
+5. A path never visits the same color twice.
+6. I'm told that a color can't be reached exactly when there's no path to it.
+7. Looking up a cost changes nothing.
