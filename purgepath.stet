@@ -2,10 +2,23 @@
 
 pub module
 
+part search
+
 pub type Shade = dark | light
 
 // A color is known by its name, which is compared exactly.
 pub data Color { name: Text, shade: Shade }
+
+// A full purge leaves no trace of the color before it, and a partial one may.
+pub type Purge = full | partial
+
+// The price of one purge, in any unit that the caller likes.
+pub type Cost = Int where it >= 0
+
+pub data Step { from: Color, to: Color, purge: Purge, cost: Cost }
+
+// The cost is the sum of the steps' costs. It's wider than they are, so it can't overflow.
+pub data PurgePath { steps: List<Step>, cost: i128 }
 
 // The colors that a line can hold. Any of them may be used as a flush color.
 pub type Palette { pub readonly colors: List<Color> }
@@ -17,6 +30,12 @@ DuplicateColor is Shown {
   fn text(self) -> Text { "the palette has more than one color named \"{@name}\"" }
 }
 
+pub data UnknownColor { name: Text }
+
+UnknownColor is Shown {
+  fn text(self) -> Text { "the palette has no color named \"{@name}\"" }
+}
+
 // A name that's listed twice is refused, since it could be both dark and light, and a path could
 // then slip from one to the other without a full purge.
 pub fn Palette.new(take colors: List<Color>) -> Palette fails DuplicateColor {
@@ -25,13 +44,38 @@ pub fn Palette.new(take colors: List<Color>) -> Palette fails DuplicateColor {
 
   var names = Set<Text>()
   for at, color in colors {
-    invariant every name in names { any i in 0..at { colors[i].name == name } }
+    invariant every name in names {
+      any i in 0..at { colors[i].name == name }
+    }
 
     if names.has(color.name) { fail DuplicateColor { name: color.name } }
     names.add(color.name)
   }
 
   Palette { colors }
+}
+
+// Returns the cheapest path between two colors, or none if there's no path. Every step from a dark
+// color to a light one is a full purge. The path from a color to itself has no steps.
+//
+// cost_of returns the price of one direct purge, or none if the line can't do it. It's asked for
+// each price at most once in a call, so it may read a table that's changing. If it fails, so does
+// this call.
+pub fn Palette.cheapest_path<E>(
+  self,
+  from: Str,
+  to: Str,
+  cost_of: readonly fn(from: Color, to: Color, purge: Purge) -> Cost? fails E,
+) -> PurgePath? fails UnknownColor | E {
+  search(@colors, @position_of(from), @position_of(to), cost_of)
+}
+
+fn Palette.position_of(self, name: Str) -> Size fails UnknownColor {
+  @colors.find_where(color => color.name == name) else fail UnknownColor { name }
+}
+
+fn is_allowed(from: Color, to: Color, purge: Purge) -> Bool {
+  purge == :full or from.shade == :light or to.shade == :dark
 }
 
 pub spec fn has_distinct_names(colors: [Color]) -> Bool {
