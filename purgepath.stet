@@ -67,15 +67,31 @@ pub fn Palette.cheapest_path<E>(
   to: Str,
   cost_of: readonly fn(from: Color, to: Color, purge: Purge) -> Cost? fails E,
 ) -> PurgePath? fails UnknownColor | E {
-  search(@colors, @position_of(from), @position_of(to), cost_of)
+  search(@colors, @position_of(from), @position_of(to), :production, cost_of)
+}
+
+// Like cheapest_path, but a step from a dark color to a light one may be a partial purge. It's only
+// for a test booth that sprays sample panels.
+pub restricted fn Palette.cheapest_path_for_test_booth<E>(
+  self,
+  from: Str,
+  to: Str,
+  cost_of: readonly fn(from: Color, to: Color, purge: Purge) -> Cost? fails E,
+) -> PurgePath? fails UnknownColor | E {
+  weakens "A dark-to-light change may skip the full purge, so the dark color can show in the paint."
+
+  search(@colors, @position_of(from), @position_of(to), :sample_panels, cost_of)
 }
 
 fn Palette.position_of(self, name: Str) -> Size fails UnknownColor {
   @colors.find_where(color => color.name == name) else fail UnknownColor { name }
 }
 
-fn is_allowed(from: Color, to: Color, purge: Purge) -> Bool {
-  purge == :full or from.shade == :light or to.shade == :dark
+// This is private, so that the marked function is the only way to choose sample_panels.
+type Booth = production | sample_panels
+
+fn may_skip_full_purge(booth: Booth, from: Color, to: Color) -> Bool {
+  booth == :sample_panels or from.shade == :light or to.shade == :dark
 }
 
 pub spec fn has_distinct_names(colors: [Color]) -> Bool {

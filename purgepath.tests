@@ -97,3 +97,19 @@ test "a color that isn't in the palette is refused" {
   expect plan("black", "teal", []) fails UnknownColor { name: "teal" }
   expect plan("teal", "teal", []) fails UnknownColor { name: "teal" }
 }
+
+test "a test booth may take either purge from dark to light, and nobody else may after it" {
+  palette = shop()
+  for (partial, expected) in [(5, "partial 5 = 5"), (95, "full 90 = 90")] {
+    rows: List<Row> = [("black", "white", :full, 90), ("black", "white", :partial, partial)]
+    sample = palette.cheapest_path_for_test_booth(
+      "black",
+      "white",
+      (a, b, purge) => price_in(rows, a, b, purge),
+    )
+    expect describe(sample) == "black>white {expected}"
+
+    job = palette.cheapest_path("black", "white", (a, b, purge) => price_in(rows, a, b, purge))
+    expect describe(job) == "black>white full 90 = 90"
+  }
+}

@@ -14,6 +14,7 @@ fn search<E>(
   colors: [Color],
   start: Size,
   goal: Size,
+  booth: Booth,
   cost_of: readonly fn(Color, Color, Purge) -> Cost? fails E,
 ) -> PurgePath? fails E {
   var labels = List<Label?>.filled(colors.size, none)
@@ -26,7 +27,7 @@ fn search<E>(
     labels[at] = Label { ..label, is_settled: true }
     for next, color in colors {
       if labels[next] is some(known) and known.is_settled { continue }
-      (purge, cost) = cheaper_purge(colors[at], color, cost_of) else continue
+      (purge, cost) = cheaper_purge(colors[at], color, booth, cost_of) else continue
       total = label.total + cost
 
       // A tie keeps the earlier path, so a flush color is only used if it saves something.
@@ -54,10 +55,11 @@ fn nearest_unsettled(labels: [Label?]) -> (Size, Label)? {
 fn cheaper_purge<E>(
   from: Color,
   to: Color,
+  booth: Booth,
   cost_of: readonly fn(Color, Color, Purge) -> Cost? fails E,
 ) -> (Purge, Cost)? fails E {
   full = cost_of(from, to, :full)
-  partial = if is_allowed(from, to, :partial) { cost_of(from, to, :partial) } else { none }
+  partial = if may_skip_full_purge(booth, from, to) { cost_of(from, to, :partial) } else { none }
   match (full, partial) {
     (some(a), some(b)) => if a <= b { (:full, a) } else { (:partial, b) }
     (some(cost), none) => (:full, cost)
