@@ -2,7 +2,7 @@
 
 pub module
 
-part search
+part search, proofs/search
 
 pub type Shade = dark | light
 
@@ -67,6 +67,13 @@ pub fn Palette.cheapest_path<E>(
   to: Str,
   cost_of: readonly fn(from: Color, to: Color, purge: Purge) -> Cost? fails E,
 ) -> PurgePath? fails UnknownColor | E {
+  claim if succeeds and result is some(path) {
+    leads(path.steps, @colors, from, to) and never_returns(path.steps)
+  }
+
+  claim if succeeds and result is some(path) { path.cost == total_cost(path.steps) }
+  claim if succeeds and result is some(path) { purges_dark_to_light_fully(path.steps) }
+
   search(@colors, @position_of(from), @position_of(to), :production, cost_of)
 }
 
@@ -79,6 +86,12 @@ pub restricted fn Palette.cheapest_path_for_test_booth<E>(
   cost_of: readonly fn(from: Color, to: Color, purge: Purge) -> Cost? fails E,
 ) -> PurgePath? fails UnknownColor | E {
   weakens "A dark-to-light change may skip the full purge, so the dark color can show in the paint."
+
+  claim if succeeds and result is some(path) {
+    leads(path.steps, @colors, from, to) and never_returns(path.steps)
+  }
+
+  claim if succeeds and result is some(path) { path.cost == total_cost(path.steps) }
 
   search(@colors, @position_of(from), @position_of(to), :sample_panels, cost_of)
 }
@@ -94,8 +107,35 @@ fn may_skip_full_purge(booth: Booth, from: Color, to: Color) -> Bool {
   booth == :sample_panels or from.shade == :light or to.shade == :dark
 }
 
+// The claims above are written in these terms.
+
 pub spec fn has_distinct_names(colors: [Color]) -> Bool {
   every i in 0..colors.size {
     every j in 0..i { colors[i].name != colors[j].name }
+  }
+}
+
+// The steps go from one named color to the other through the given colors, and each starts where
+// the one before it ended.
+pub spec fn leads(steps: [Step], colors: [Color], from: Str, to: Str) -> Bool {
+  if steps.size == 0 { return from == to }
+  steps[0].from.name == from
+    and steps[steps.size - 1].to.name == to
+    and (every i in 1..steps.size { steps[i - 1].to == steps[i].from })
+    and every step in steps { colors.has(step.from) and colors.has(step.to) }
+}
+
+// No step arrives at a color that it, or an earlier step, has left.
+pub spec fn never_returns(steps: [Step]) -> Bool {
+  every i in 0..steps.size {
+    every j in 0..=i { steps[i].to.name != steps[j].from.name }
+  }
+}
+
+pub spec fn total_cost(steps: [Step]) -> Int { steps.sum(step => step.cost) }
+
+pub spec fn purges_dark_to_light_fully(steps: [Step]) -> Bool {
+  every step in steps {
+    if step.from.shade == :dark and step.to.shade == :light { step.purge == :full }
   }
 }

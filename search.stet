@@ -8,7 +8,7 @@ type Link { previous: Size, purge: Purge, cost: Cost }
 
 // The cheapest path to one color that's been found so far. Only the start's has no link. Once a
 // label is settled, no path is cheaper, and it never changes.
-type Label { total: i128, link: Link?, is_settled: Bool = false }
+type Label { total: i128, step_count: ProofOnly<Size>, link: Link?, is_settled: Bool = false }
 
 fn search<E>(
   colors: [Color],
@@ -17,22 +17,41 @@ fn search<E>(
   booth: Booth,
   cost_of: readonly fn(Color, Color, Purge) -> Cost? fails E,
 ) -> PurgePath? fails E {
+  proved require start < colors.size, goal < colors.size, has_distinct_names(colors)
+  claim if succeeds and result is some(path) {
+    leads(path.steps, colors, colors[start].name, colors[goal].name)
+      and never_returns(path.steps)
+      and path.cost == total_cost(path.steps)
+      and (booth == :sample_panels or purges_dark_to_light_fully(path.steps))
+  }
+
   var labels = List<Label?>.filled(colors.size, none)
-  labels[start] = Label { total: 0, link: none }
+  labels[start] = Label { total: 0, step_count: proof_only(0), link: none }
   while nearest_unsettled(labels) is some((at, label)) {
+    invariant labels.size == colors.size and is_tree(labels, start) and is_bounded(labels)
+    invariant links_are_allowed(labels, colors, booth)
+    decreases labels.size - settled_count(labels)
+
     if at == goal {
-      return PurgePath { steps: steps_to(goal, colors, labels), cost: label.total }
+      return PurgePath { steps: steps_between(start, goal, colors, labels), cost: label.total }
     }
 
+    spec settled_before = settled_count(labels)
     labels[at] = Label { ..label, is_settled: true }
     for next, color in colors {
+      invariant labels.size == colors.size and is_tree(labels, start) and is_bounded(labels)
+      invariant links_are_allowed(labels, colors, booth)
+      invariant labels[at] == Label { ..label, is_settled: true }
+      invariant settled_count(labels) == settled_before + 1
+
       if labels[next] is some(known) and known.is_settled { continue }
       (purge, cost) = cheaper_purge(colors[at], color, booth, cost_of) else continue
       total = label.total + cost
 
       // A tie keeps the earlier path, so a flush color is only used if it saves something.
       if labels[next] is some(known) and known.total <= total { continue }
-      labels[next] = Label { total, link: Link { previous: at, purge, cost } }
+      link = Link { previous: at, purge, cost }
+      labels[next] = Label { total, step_count: proof_only(label.step_count + 1), link }
     }
   }
 
@@ -40,6 +59,10 @@ fn search<E>(
 }
 
 fn nearest_unsettled(labels: [Label?]) -> (Size, Label)? {
+  claim if result is some((at, label)) {
+    at < labels.size and labels[at] == label and not label.is_settled
+  }
+
   var nearest: (Size, Label)? = none
   for at, entry in labels {
     label = entry else continue
@@ -68,10 +91,32 @@ fn cheaper_purge<E>(
   }
 }
 
-// Follows the links back to the start.
-fn steps_to(goal: Size, colors: [Color], labels: [Label?]) -> List<Step> {
+// Follows the links back from the goal.
+fn steps_between(start: Size, goal: Size, colors: [Color], labels: [Label?]) -> List<Step> {
+  proved require labels.size == colors.size, is_tree(labels, start), has_distinct_names(colors)
+  proved require goal < labels.size, labels[goal] is not none
+  claim leads(result, colors, colors[start].name, colors[goal].name)
+  claim never_returns(result)
+  claim total_cost(result) == total_at(labels, goal)
+  claim every step in result { is_linked(step, labels, colors) }
+
   var steps = List<Step>(), at = goal
-  while labels[at] is some(label) and label.link is some(Link { previous, purge, cost }) {
+  while at != start {
+    invariant at < labels.size and labels[at] is not none
+    invariant leads(steps.reversed(), colors, colors[at].name, colors[goal].name)
+    invariant steps.size == 0 or steps[steps.size - 1].from == colors[at]
+    invariant total_cost(steps) + total_at(labels, at) == total_at(labels, goal)
+    invariant every step in steps { is_linked(step, labels, colors) }
+    invariant every step in steps {
+      every k in 0..colors.size {
+        if colors[k].name == step.to.name { depth_at(labels, k) > depth_at(labels, at) }
+      }
+    }
+
+    invariant never_returns(steps.reversed())
+    decreases depth_at(labels, at)
+
+    Link { previous, purge, cost } = labels[at]?.link else never
     steps.push(Step { from: colors[previous], to: colors[at], purge, cost })
     at = previous
   }
