@@ -73,6 +73,14 @@ pub fn Palette.cheapest_path<E>(
 
   claim if succeeds and result is some(path) { path.cost == total_cost(path.steps) }
   claim if succeeds and result is some(path) { purges_dark_to_light_fully(path.steps) }
+  claim if succeeds and result is some(path) { is_priced(path.steps, cost_of) }
+  claim every other: List<Step> {
+    if leads(other, @colors, from, to)
+        and is_priced(other, cost_of)
+        and purges_dark_to_light_fully(other) {
+      if succeeds { result is some(path) and path.cost <= total_cost(other) }
+    }
+  }
 
   search(@colors, @position_of(from), @position_of(to), :production, cost_of)
 }
@@ -92,6 +100,12 @@ pub restricted fn Palette.cheapest_path_for_test_booth<E>(
   }
 
   claim if succeeds and result is some(path) { path.cost == total_cost(path.steps) }
+  claim if succeeds and result is some(path) { is_priced(path.steps, cost_of) }
+  claim every other: List<Step> {
+    if leads(other, @colors, from, to) and is_priced(other, cost_of) {
+      if succeeds { result is some(path) and path.cost <= total_cost(other) }
+    }
+  }
 
   search(@colors, @position_of(from), @position_of(to), :sample_panels, cost_of)
 }
@@ -138,4 +152,8 @@ pub spec fn purges_dark_to_light_fully(steps: [Step]) -> Bool {
   every step in steps {
     if step.from.shade == :dark and step.to.shade == :light { step.purge == :full }
   }
+}
+
+pub spec fn is_priced(steps: [Step], cost_of: fn(Color, Color, Purge) -> Cost?) -> Bool {
+  every step in steps { cost_of(step.from, step.to, step.purge) == step.cost }
 }

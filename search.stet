@@ -25,24 +25,42 @@ fn search<E>(
       and (booth == :sample_panels or purges_dark_to_light_fully(path.steps))
   }
 
+  claim if succeeds and result is some(path) { is_priced(path.steps, cost_of) }
+  claim every other: List<Step> {
+    if succeeds and is_rival(other, colors, start, goal, booth, cost_of) {
+      result is some(path) and path.cost <= total_cost(other)
+    }
+  }
+
   var labels = List<Label?>.filled(colors.size, none)
   labels[start] = Label { total: 0, step_count: proof_only(0), link: none }
   while nearest_unsettled(labels) is some((at, label)) {
-    invariant labels.size == colors.size and is_tree(labels, start) and is_bounded(labels)
-    invariant links_are_allowed(labels, colors, booth)
+    invariant is_sound(labels, colors, start, booth) and not is_settled(labels, goal)
+    invariant settled_are_nearest(labels)
+    invariant links_are_priced(labels, colors, cost_of)
+    invariant settled_are_extended(labels, colors, booth, cost_of, but: none)
     decreases labels.size - settled_count(labels)
 
     if at == goal {
+      prove every other: List<Step> {
+        if is_rival(other, colors, start, goal, booth, cost_of) { label.total <= total_cost(other) }
+      } by {
+        crosses_the_frontier(other, goal, labels, colors, start, booth, cost_of)
+      }
+
       return PurgePath { steps: steps_between(start, goal, colors, labels), cost: label.total }
     }
 
     spec settled_before = settled_count(labels)
     labels[at] = Label { ..label, is_settled: true }
     for next, color in colors {
-      invariant labels.size == colors.size and is_tree(labels, start) and is_bounded(labels)
-      invariant links_are_allowed(labels, colors, booth)
+      invariant is_sound(labels, colors, start, booth) and not is_settled(labels, goal)
       invariant labels[at] == Label { ..label, is_settled: true }
       invariant settled_count(labels) == settled_before + 1
+      invariant is_frontier(labels, label.total)
+      invariant links_are_priced(labels, colors, cost_of)
+      invariant settled_are_extended(labels, colors, booth, cost_of, but: at)
+      invariant is_extended(at, next, labels, colors, booth, cost_of)
 
       if labels[next] is some(known) and known.is_settled { continue }
       (purge, cost) = cheaper_purge(colors[at], color, booth, cost_of) else continue
@@ -55,12 +73,24 @@ fn search<E>(
     }
   }
 
+  prove every other: List<Step> { not is_rival(other, colors, start, goal, booth, cost_of) } by {
+    if is_rival(other, colors, start, goal, booth, cost_of) {
+      crosses_the_frontier(other, goal, labels, colors, start, booth, cost_of)
+    }
+  }
+
   none
 }
 
 fn nearest_unsettled(labels: [Label?]) -> (Size, Label)? {
   claim if result is some((at, label)) {
     at < labels.size and labels[at] == label and not label.is_settled
+  }
+
+  claim every k in 0..labels.size {
+    if labels[k] is some(other) and not other.is_settled {
+      result is some((_, label)) and label.total <= other.total
+    }
   }
 
   var nearest: (Size, Label)? = none

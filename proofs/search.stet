@@ -61,3 +61,134 @@ spec fn links_are_allowed(labels: [Label?], colors: [Color], booth: Booth) -> Bo
     }
   }
 }
+
+// What holds of the labels whatever the lookup answers.
+spec fn is_sound(labels: [Label?], colors: [Color], start: Int, booth: Booth) -> Bool {
+  labels.size == colors.size
+    and is_tree(labels, start)
+    and is_bounded(labels)
+    and links_are_allowed(labels, colors, booth)
+}
+
+spec fn links_are_priced(
+  labels: [Label?],
+  colors: [Color],
+  cost_of: fn(Color, Color, Purge) -> Cost?,
+) -> Bool {
+  every at in 0..labels.size {
+    if step_into(at, labels, colors) is some(step) {
+      cost_of(step.from, step.to, step.purge) == step.cost
+    }
+  }
+}
+
+spec fn is_settled(labels: [Label?], at: Int) -> Bool {
+  0 <= at < labels.size and labels[at] is some(label) and label.is_settled
+}
+
+// The color has a label, whose total is no more than the limit.
+spec fn is_within(labels: [Label?], at: Int, limit: Int) -> Bool {
+  0 <= at < labels.size and labels[at] is some(label) and label.total <= limit
+}
+
+spec fn settled_are_nearest(labels: [Label?]) -> Bool {
+  every near in 0..labels.size {
+    every far in 0..labels.size {
+      if is_settled(labels, near) and labels[far] is some(label) and not label.is_settled {
+        total_at(labels, near) <= label.total
+      }
+    }
+  }
+}
+
+// The total is no less than any settled label's, and no more than any other's.
+spec fn is_frontier(labels: [Label?], total: Int) -> Bool {
+  every at in 0..labels.size {
+    if labels[at] is some(label) {
+      if label.is_settled { label.total <= total } else { label.total >= total }
+    }
+  }
+}
+
+// No purge out of one color would improve the label of any of the first `count` colors.
+spec fn is_extended(
+  from: Int,
+  count: Int,
+  labels: [Label?],
+  colors: [Color],
+  booth: Booth,
+  cost_of: fn(Color, Color, Purge) -> Cost?,
+) -> Bool {
+  0 <= from < colors.size and count <= colors.size and every to in 0..count {
+    (if cost_of(colors[from], colors[to], :full) is some(cost) {
+      is_within(labels, to, total_at(labels, from) + cost)
+    })
+      and (if may_skip_full_purge(booth, colors[from], colors[to])
+          and cost_of(colors[from], colors[to], :partial) is some(cost) {
+            is_within(labels, to, total_at(labels, from) + cost)
+          })
+  }
+}
+
+spec fn settled_are_extended(
+  labels: [Label?],
+  colors: [Color],
+  booth: Booth,
+  cost_of: fn(Color, Color, Purge) -> Cost?,
+  but: Int?,
+) -> Bool {
+  every from in 0..labels.size {
+    if from != but and is_settled(labels, from) {
+      is_extended(from, labels.size, labels, colors, booth, cost_of)
+    }
+  }
+}
+
+// A path in the table that the booth could take in place of the search's answer.
+spec fn is_rival(
+  steps: [Step],
+  colors: [Color],
+  start: Int,
+  goal: Int,
+  booth: Booth,
+  cost_of: fn(Color, Color, Purge) -> Cost?,
+) -> Bool {
+  0 <= start < colors.size
+    and 0 <= goal < colors.size
+    and leads(steps, colors, colors[start].name, colors[goal].name)
+    and is_priced(steps, cost_of)
+    and (booth == :sample_panels or purges_dark_to_light_fully(steps))
+}
+
+// A path either stays among the settled colors, and costs at least as much as its end's label, or
+// leaves them, and costs at least as much as the label of the first unsettled color that it meets.
+proof fn crosses_the_frontier(
+  steps: [Step],
+  end: Int,
+  labels: [Label?],
+  colors: [Color],
+  start: Int,
+  booth: Booth,
+  cost_of: fn(Color, Color, Purge) -> Cost?,
+) {
+  require labels.size == colors.size, has_distinct_names(colors), is_within(labels, start, 0)
+  require settled_are_extended(labels, colors, booth, cost_of, but: none)
+  require is_rival(steps, colors, start, end, booth, cost_of)
+  claim any at in 0..labels.size {
+    is_within(labels, at, total_cost(steps)) and (at == end or not is_settled(labels, at))
+  }
+
+  decreases steps.size
+
+  if steps.last() is some(last) and colors.find(last.from) is some(previous) {
+    earlier = steps[..steps.size - 1]
+    prove last.to == colors[end]
+    prove total_cost(steps) == total_cost(earlier) + last.cost
+    crosses_the_frontier(earlier, previous, labels, colors, start, booth, cost_of)
+    prove if is_settled(labels, previous) {
+      is_within(labels, end, total_at(labels, previous) + last.cost)
+    }
+  } else {
+    prove start == end
+  }
+}
