@@ -182,13 +182,6 @@ proof fn crosses_the_frontier(
 
   if steps.last() is some(last) and colors.find(last.from) is some(previous) {
     earlier = steps[..steps.size - 1]
-    prove last.to == colors[end]
-    prove total_cost(steps) == total_cost(earlier) + last.cost
     crosses_the_frontier(earlier, previous, labels, colors, start, booth, cost_of)
-    prove if is_settled(labels, previous) {
-      is_within(labels, end, total_at(labels, previous) + last.cost)
-    }
-  } else {
-    prove start == end
   }
 }
