@@ -52,3 +52,25 @@ test "a lookup that fails is reported, and isn't taken for a missing price"
     (a, b, purge) => Prices.quote(a.name, b.name, purge),
   ) fails Offline {}
 }
+
+port RemotePrices {
+  fetch(from: Text, to: Text) readonly within 2s -> Cost
+}
+
+type FlatRate {}
+
+FlatRate is RemotePrices {
+  fn fetch(self, _from: Text, _to: Text) -> RemotePrices.fetch { :ok(7) }
+}
+
+fn fetch_price(from: Color, to: Color, _purge: Purge) -> Cost? {
+  :ok(cost) = RemotePrices.fetch(from.name, to.name) else fail Offline {}
+  cost
+}
+
+test "a lookup may wait for its table" with RemotePrices = FlatRate {} {
+  expect shop().cheapest_path("black", "white", fetch_price)?.cost == 7
+
+  RemotePrices.fetch.answer_next(:timed_out)
+  expect shop().cheapest_path("black", "white", fetch_price) fails Offline {}
+}
