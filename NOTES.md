@@ -16,3 +16,13 @@
 5. A path never visits the same color twice.
 6. I'm told that a color can't be reached exactly when there's no path to it.
 7. Looking up a cost changes nothing.
+
+## Other rules
+- Names are compared exactly, so "White" and "white" are different colors.
+- The path from a color to itself has no steps and costs 0, whatever the table says.
+- A price applies only in its own direction.
+- If a full purge and a partial one cost the same, the full one is used.
+- If going through flush colors costs the same as a direct purge, the direct purge is used. Other
+  ties depend on the palette's order, and the same inputs always give the same path.
+- If the table has only a partial purge from a dark color to a light one, that step can't be used
+  outside a test booth. It isn't treated as a full purge at the partial one's price.
