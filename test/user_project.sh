@@ -5,9 +5,9 @@ package=$PWD
 scratch=$(mktemp -d)
 trap 'rm -rf "$scratch"' EXIT
 
-stet new "$scratch/planner" tool empty >/dev/null
+stet new "$scratch/planner" tool empty
 cd "$scratch/planner"
-stet add "$package" paint/purgepath >/dev/null
+stet add "$package" paint/purgepath
 
 # Adds the limit that README.md recommends for a production program.
 ban_opt_outs() {
