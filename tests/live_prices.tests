@@ -1,6 +1,6 @@
 // The lookup may read a table that changes, or fails, while a path is being chosen.
 
-import purgepath { Color, Cost, Palette, Purge }
+import purgepath { Color, Cost, Palette, Purge, PurgePath, UnknownColor }
 
 data Offline {}
 
@@ -13,7 +13,7 @@ type Ticker { answers: List<u8?>, given: Map<(Text, Text, Purge), Cost?> = Map()
 
 Ticker is Prices {
   fn quote(edit self, from: Text, to: Text, purge: Purge) -> Cost? fails Offline {
-    expect not @given.has((from, to, purge))
+    expect from != to and not @given.has((from, to, purge))
     answer: Cost? = (@answers.pop() else fail Offline {}).map(n => Int(n))
     @given[(from, to, purge)] = answer
     answer
@@ -29,28 +29,62 @@ fn shop() -> Palette {
   ])
 }
 
+type Booth = production | sample_panels
+
+fn Booth.plan<E>(
+  self,
+  from: Str,
+  to: Str,
+  cost_of: readonly fn(Color, Color, Purge) -> Cost? fails E,
+) -> PurgePath? {
+  match self {
+    :production => shop().cheapest_path(from, to, cost_of)
+    :sample_panels => shop().cheapest_path_for_test_booth(from, to, cost_of)
+  }
+}
+
+fn quote(from: Color, to: Color, purge: Purge) -> Cost? { Prices.quote(from.name, to.name, purge) }
+
+// The ticker has enough answers for every price between two of the four colors.
 test "each price is asked for once, and the path is the one for the prices that were given" (
+  booth: Booth,
   answers: [u8?; 24],
 ) with Prices = Ticker { answers: answers.list() } {
-  live =
-    shop().cheapest_path("black", "white", (a, b, purge) => Prices.quote(a.name, b.name, purge))
+  live = booth.plan("black", "white", quote)
   given = copy Prices.given
-  fixed = shop().cheapest_path(
+  fixed = booth.plan(
     "black",
     "white",
     (a, b, purge) => given.get((a.name, b.name, purge)) else panic("a new question"),
   )
   expect live == fixed
+  expect given.size <= 4 * 3
 }
 
-test "a lookup that fails is reported, and isn't taken for a missing price"
+// When every purge is free, the search settles each color in turn, and the last one is white.
+test "the worst case takes n × (n − 1) lookups"
+    with Prices = Ticker { answers: List<u8?>.filled(24, 0) } {
+  expect Booth.sample_panels.plan("black", "white", quote)?.cost == 0
+  expect Prices.given.size == 4 * 3
+}
+
+test "staying on a color, or naming an unknown one, asks for no price"
     with Prices = Ticker { answers: [] } {
-  Prices.answers = List<u8?>.filled(each(0..4), 1)
-  expect shop().cheapest_path(
-    "black",
-    "white",
-    (a, b, purge) => Prices.quote(a.name, b.name, purge),
-  ) fails Offline {}
+  booth = each(Booth.all)
+  expect booth.plan("navy", "navy", quote) == PurgePath { steps: [], cost: 0 }
+  expect booth.plan("teal", "navy", quote) fails UnknownColor { name: "teal" }
+  expect booth.plan("navy", "teal", quote) fails UnknownColor { name: "teal" }
+  expect Prices.quote never called
+}
+
+// Production makes fewer lookups, since it never asks for a partial purge from dark to light.
+test "a lookup that fails is reported at once, and isn't taken for a missing price"
+    with Prices = Ticker { answers: [] } {
+  booth = each(Booth.all)
+  answer_count = each(0..if booth == :production { 8 } else { 12 })
+  Prices.answers = List<u8?>.filled(answer_count, 1)
+  expect booth.plan("black", "white", quote) fails Offline {}
+  expect Prices.quote.calls.size == answer_count + 1
 }
 
 port RemotePrices {
@@ -69,8 +103,9 @@ fn fetch_price(from: Color, to: Color, _purge: Purge) -> Cost? {
 }
 
 test "a lookup may wait for its table" with RemotePrices = FlatRate {} {
-  expect shop().cheapest_path("black", "white", fetch_price)?.cost == 7
+  booth = each(Booth.all)
+  expect booth.plan("black", "white", fetch_price)?.cost == 7
 
   RemotePrices.fetch.answer_next(:timed_out)
-  expect shop().cheapest_path("black", "white", fetch_price) fails Offline {}
+  expect booth.plan("black", "white", fetch_price) fails Offline {}
 }
