@@ -1,7 +1,11 @@
 // A function that takes a lookup is only proved for the lookups that it's given. These give it one
-// that reads any table at all. The package's users can't import this file.
+// that reads any fixed table, and one that may answer anything at any time. The package's users
+// can't call them.
 
-import ./purgepath { Color, Cost, Palette, Purge, PurgePath, Step }
+import ./purgepath {
+  Color, Cost, Palette, Purge, PurgePath, Step, leads, never_returns, purges_dark_to_light_fully,
+  total_cost,
+}
 
 pub type Table = Map<(Color, Color, Purge), Cost>
 
@@ -20,6 +24,43 @@ pub fn plan_sample(palette: Palette, from: Str, to: Str, prices: Table) -> Purge
   claim succeeds == (has_color(palette, from) and has_color(palette, to))
 
   palette.cheapest_path_for_test_booth(from, to, (a, b, purge) => prices.get((a, b, purge)))
+}
+
+pub data Offline {}
+
+// Nothing provides this port, so the proofs hold whatever it answers. It may fail, and may give two
+// answers to the same question.
+pub port LivePrices {
+  quote(from: Color, to: Color, purge: Purge) readonly -> Cost? fails Offline
+}
+
+pub fn plan_live_job(palette: Palette, from: Str, to: Str) -> PurgePath? {
+  claim never panics
+  claim terminates
+  claim succeeds
+    == (has_color(palette, from) and has_color(palette, to) and LivePrices.quote never failed)
+  claim if succeeds and result is some(path) { is_well_formed(path, palette, from, to) }
+  claim if succeeds and result is some(path) {
+    purges_dark_to_light_fully(path.steps) and leaves_no_dark_trace(path.steps)
+  }
+
+  palette.cheapest_path(from, to, LivePrices.quote)
+}
+
+pub fn plan_live_sample(palette: Palette, from: Str, to: Str) -> PurgePath? {
+  claim never panics
+  claim terminates
+  claim succeeds
+    == (has_color(palette, from) and has_color(palette, to) and LivePrices.quote never failed)
+  claim if succeeds and result is some(path) { is_well_formed(path, palette, from, to) }
+
+  palette.cheapest_path_for_test_booth(from, to, LivePrices.quote)
+}
+
+spec fn is_well_formed(path: PurgePath, palette: Palette, from: Str, to: Str) -> Bool {
+  leads(path.steps, palette.colors, from, to)
+    and never_returns(path.steps)
+    and path.cost == total_cost(path.steps)
 }
 
 spec fn has_color(palette: Palette, name: Str) -> Bool {
