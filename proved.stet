@@ -44,6 +44,9 @@ pub fn plan_live_job(palette: Palette, from: Str, to: Str) -> PurgePath? {
     purges_dark_to_light_fully(path.steps) and leaves_no_dark_trace(path.steps)
   }
 
+  // No lookup goes round `ask`, whose calls are the ones that the package's claims count.
+  claim LivePrices.quote.calls.size == purgepath.ask.calls.size
+
   palette.cheapest_path(from, to, LivePrices.quote)
 }
 
@@ -53,6 +56,7 @@ pub fn plan_live_sample(palette: Palette, from: Str, to: Str) -> PurgePath? {
   claim succeeds
     == (has_color(palette, from) and has_color(palette, to) and LivePrices.quote never failed)
   claim if succeeds and result is some(path) { is_well_formed(path, palette, from, to) }
+  claim LivePrices.quote.calls.size == purgepath.ask.calls.size
 
   palette.cheapest_path_for_test_booth(from, to, LivePrices.quote)
 }

@@ -82,6 +82,10 @@ pub fn Palette.cheapest_path<E>(
     }
   }
 
+  // No price is asked for twice, and none from a color to itself.
+  claim before ask(a, b, purge) { a != b and ask(a, b, purge) never called }
+  claim ask.calls.size <= @colors.size * (@colors.size - 1)
+
   search(@colors, @position_of(from), @position_of(to), :production, cost_of)
 }
 
@@ -106,6 +110,9 @@ pub restricted fn Palette.cheapest_path_for_test_booth<E>(
       if succeeds { result is some(path) and path.cost <= total_cost(other) }
     }
   }
+
+  claim before ask(a, b, purge) { a != b and ask(a, b, purge) never called }
+  claim ask.calls.size <= @colors.size * (@colors.size - 1)
 
   search(@colors, @position_of(from), @position_of(to), :sample_panels, cost_of)
 }

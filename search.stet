@@ -32,6 +32,9 @@ fn search<E>(
     }
   }
 
+  claim before ask(a, b, purge) { a != b and ask(a, b, purge) never called }
+  claim ask.calls.size <= colors.size * (colors.size - 1)
+
   var labels = List<Label?>.filled(colors.size, none)
   labels[start] = Label { total: 0, step_count: proof_only(0), link: none }
   while nearest_unsettled(labels) is some((at, label)) {
@@ -39,6 +42,8 @@ fn search<E>(
     invariant settled_are_nearest(labels)
     invariant links_are_priced(labels, colors, cost_of)
     invariant settled_are_extended(labels, colors, booth, cost_of, but: none)
+    invariant only_asked_from_settled(labels, colors)
+    invariant ask.calls.size <= lookups_for(settled_count(labels), colors.size)
     decreases labels.size - settled_count(labels)
 
     if at == goal {
@@ -61,8 +66,16 @@ fn search<E>(
       invariant links_are_priced(labels, colors, cost_of)
       invariant settled_are_extended(labels, colors, booth, cost_of, but: at)
       invariant is_extended(at, next, labels, colors, booth, cost_of)
+      invariant only_asked_from_settled(labels, colors)
+      invariant every k in next..colors.size { ask(colors[at], colors[k]) never called }
+      invariant ask.calls.size
+        <= lookups_for(settled_before, colors.size) + 2 * (next - settled_count(labels[..next]))
 
       if labels[next] is some(known) and known.is_settled { continue }
+      prove settled_count(labels)
+        == settled_count(labels[..next]) + settled_count(labels[next + 1..])
+      prove ask.calls.size + 2 <= lookups_for(settled_before + 1, colors.size)
+      prove lookups_for(settled_before + 1, colors.size) <= colors.size * (colors.size - 1)
       (purge, cost) = cheaper_purge(colors[at], color, booth, cost_of) else continue
       total = label.total + cost
 
@@ -111,14 +124,29 @@ fn cheaper_purge<E>(
   booth: Booth,
   cost_of: readonly fn(Color, Color, Purge) -> Cost? fails E,
 ) -> (Purge, Cost)? fails E {
-  full = cost_of(from, to, :full)
-  partial = if may_skip_full_purge(booth, from, to) { cost_of(from, to, :partial) } else { none }
+  full = ask(from, to, :full, cost_of)
+  partial = if may_skip_full_purge(booth, from, to) {
+    ask(from, to, :partial, cost_of)
+  } else {
+    none
+  }
+
   match (full, partial) {
     (some(a), some(b)) => if a <= b { (:full, a) } else { (:partial, b) }
     (some(cost), none) => (:full, cost)
     (none, some(cost)) => (:partial, cost)
     (none, none) => none
   }
+}
+
+// Every lookup goes through here, since a claim can't name a parameter's calls.
+fn ask<E>(
+  from: Color,
+  to: Color,
+  purge: Purge,
+  cost_of: readonly fn(Color, Color, Purge) -> Cost? fails E,
+) -> Cost? fails E {
+  cost_of(from, to, purge)
 }
 
 // Follows the links back from the goal.

@@ -185,3 +185,14 @@ proof fn crosses_the_frontier(
     crosses_the_frontier(earlier, previous, labels, colors, start, booth, cost_of)
   }
 }
+
+// No price has been asked for out of a color that's still to be settled.
+spec fn only_asked_from_settled(labels: [Label?], colors: [Color]) -> Bool {
+  every at in 0..colors.size { is_settled(labels, at) or ask(colors[at]) never called }
+}
+
+// The most lookups that it takes to settle some of the colors. Each one asks for two prices to
+// every color that's still unsettled.
+spec fn lookups_for(settled: Int, color_count: Int) -> Int {
+  settled * (2 * color_count - settled - 1)
+}
