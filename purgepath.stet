@@ -82,6 +82,20 @@ pub fn Palette.cheapest_path<E>(
     }
   }
 
+  // The same two rules for a table that's changing, in terms of the answers that it gave.
+  claim if succeeds and result is some(path) { is_as_quoted(path.steps) }
+  claim every prices: Table {
+    every other: List<Step> {
+      if succeeds
+          and fits_the_answers(prices)
+          and leads(other, @colors, from, to)
+          and is_listed(other, prices)
+          and purges_dark_to_light_fully(other) {
+        result is some(path) and path.cost <= total_cost(other)
+      }
+    }
+  }
+
   // No price is asked for twice, and none from a color to itself.
   claim before ask(a, b, purge) { a != b and ask(a, b, purge) never called }
   claim ask.calls.size <= @colors.size * (@colors.size - 1)
@@ -108,6 +122,18 @@ pub restricted fn Palette.cheapest_path_for_test_booth<E>(
   claim every other: List<Step> {
     if leads(other, @colors, from, to) and is_priced(other, cost_of) {
       if succeeds { result is some(path) and path.cost <= total_cost(other) }
+    }
+  }
+
+  claim if succeeds and result is some(path) { is_as_quoted(path.steps) }
+  claim every prices: Table {
+    every other: List<Step> {
+      if succeeds
+          and fits_the_answers(prices)
+          and leads(other, @colors, from, to)
+          and is_listed(other, prices) {
+        result is some(path) and path.cost <= total_cost(other)
+      }
     }
   }
 
@@ -163,4 +189,27 @@ pub spec fn purges_dark_to_light_fully(steps: [Step]) -> Bool {
 
 pub spec fn is_priced(steps: [Step], cost_of: fn(Color, Color, Purge) -> Cost?) -> Bool {
   every step in steps { cost_of(step.from, step.to, step.purge) == step.cost }
+}
+
+// The lookup gave each step's price during this call.
+spec fn is_as_quoted(steps: [Step]) -> Bool {
+  every step in steps { was_quoted(step) }
+}
+
+spec fn was_quoted(step: Step) -> Bool {
+  any ask(from, to, purge) returned answer {
+    from == step.from and to == step.to and purge == step.purge and answer == step.cost
+  }
+}
+
+type Table = Map<(Color, Color, Purge), Cost>
+
+// The table agrees with each answer of the lookup during this call, and may say anything about the
+// rest. There's always such a table, since no price is asked for twice.
+spec fn fits_the_answers(prices: Table) -> Bool {
+  every ask(from, to, purge) returned answer { prices.get((from, to, purge)) == answer }
+}
+
+spec fn is_listed(steps: [Step], prices: Table) -> Bool {
+  is_priced(steps, (from, to, purge) => prices.get((from, to, purge)))
 }

@@ -32,6 +32,15 @@ fn search<E>(
     }
   }
 
+  claim if succeeds and result is some(path) { is_as_quoted(path.steps) }
+  claim every prices: Table {
+    every other: List<Step> {
+      if succeeds and is_live_rival(other, prices, colors, start, goal, booth) {
+        result is some(path) and path.cost <= total_cost(other)
+      }
+    }
+  }
+
   claim before ask(a, b, purge) { a != b and ask(a, b, purge) never called }
   claim ask.calls.size <= colors.size * (colors.size - 1)
 
@@ -42,6 +51,8 @@ fn search<E>(
     invariant settled_are_nearest(labels)
     invariant links_are_priced(labels, colors, cost_of)
     invariant settled_are_extended(labels, colors, booth, cost_of, but: none)
+    invariant links_are_quoted(labels, colors)
+    invariant settled_are_extended_live(labels, colors, booth, but: none)
     invariant only_asked_from_settled(labels, colors)
     invariant ask.calls.size <= lookups_for(settled_count(labels), colors.size)
     decreases labels.size - settled_count(labels)
@@ -51,6 +62,24 @@ fn search<E>(
         if is_rival(other, colors, start, goal, booth, cost_of) { label.total <= total_cost(other) }
       } by {
         crosses_the_frontier(other, goal, labels, colors, start, booth, cost_of)
+      }
+
+      prove every prices: Table {
+        every other: List<Step> {
+          if is_live_rival(other, prices, colors, start, goal, booth) {
+            label.total <= total_cost(other)
+          }
+        }
+      } by {
+        crosses_the_frontier(
+          other,
+          goal,
+          labels,
+          colors,
+          start,
+          booth,
+          (a, b, purge) => prices.get((a, b, purge)),
+        )
       }
 
       return PurgePath { steps: steps_between(start, goal, colors, labels), cost: label.total }
@@ -66,6 +95,9 @@ fn search<E>(
       invariant links_are_priced(labels, colors, cost_of)
       invariant settled_are_extended(labels, colors, booth, cost_of, but: at)
       invariant is_extended(at, next, labels, colors, booth, cost_of)
+      invariant links_are_quoted(labels, colors)
+      invariant settled_are_extended_live(labels, colors, booth, but: at)
+      invariant is_extended_live(at, next, labels, colors, booth)
       invariant only_asked_from_settled(labels, colors)
       invariant every k in next..colors.size { ask(colors[at], colors[k]) never called }
       invariant ask.calls.size
@@ -89,6 +121,22 @@ fn search<E>(
   prove every other: List<Step> { not is_rival(other, colors, start, goal, booth, cost_of) } by {
     if is_rival(other, colors, start, goal, booth, cost_of) {
       crosses_the_frontier(other, goal, labels, colors, start, booth, cost_of)
+    }
+  }
+
+  prove every prices: Table {
+    every other: List<Step> { not is_live_rival(other, prices, colors, start, goal, booth) }
+  } by {
+    if is_live_rival(other, prices, colors, start, goal, booth) {
+      crosses_the_frontier(
+        other,
+        goal,
+        labels,
+        colors,
+        start,
+        booth,
+        (a, b, purge) => prices.get((a, b, purge)),
+      )
     }
   }
 

@@ -196,3 +196,52 @@ spec fn only_asked_from_settled(labels: [Label?], colors: [Color]) -> Bool {
 spec fn lookups_for(settled: Int, color_count: Int) -> Int {
   settled * (2 * color_count - settled - 1)
 }
+
+// A claim can't call a lookup that's live. So these say what the definitions above do, of the
+// answers that it has given, and of every table that fits those. The claims about a fixed table
+// follow from them, but proving them that way takes a user's program about three times as long.
+
+spec fn links_are_quoted(labels: [Label?], colors: [Color]) -> Bool {
+  every at in 0..labels.size {
+    if step_into(at, labels, colors) is some(step) { was_quoted(step) }
+  }
+}
+
+spec fn is_extended_live(
+  from: Int,
+  count: Int,
+  labels: [Label?],
+  colors: [Color],
+  booth: Booth,
+) -> Bool {
+  every prices: Table {
+    if fits_the_answers(prices) {
+      is_extended(from, count, labels, colors, booth, (a, b, purge) => prices.get((a, b, purge)))
+    }
+  }
+}
+
+spec fn settled_are_extended_live(
+  labels: [Label?],
+  colors: [Color],
+  booth: Booth,
+  but: Int?,
+) -> Bool {
+  every prices: Table {
+    if fits_the_answers(prices) {
+      settled_are_extended(labels, colors, booth, (a, b, purge) => prices.get((a, b, purge)), but)
+    }
+  }
+}
+
+spec fn is_live_rival(
+  steps: [Step],
+  prices: Table,
+  colors: [Color],
+  start: Int,
+  goal: Int,
+  booth: Booth,
+) -> Bool {
+  fits_the_answers(prices)
+    and is_rival(steps, colors, start, goal, booth, (a, b, purge) => prices.get((a, b, purge)))
+}
