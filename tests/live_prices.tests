@@ -1,6 +1,8 @@
 // The lookup may read a table that changes, or fails, while a path is being chosen.
 
 import purgepath { Color, Cost, Palette, Purge, PurgePath, UnknownColor }
+import sim
+import tasks
 
 data Offline {}
 
@@ -108,4 +110,47 @@ test "a lookup may wait for its table" with RemotePrices = FlatRate {} {
 
   RemotePrices.fetch.answer_next(:timed_out)
   expect booth.plan("black", "white", fetch_price) fails Offline {}
+}
+
+// Black to white costs 30, or through gray, 10 and then a price that changes.
+shared type Market { gray_to_white: Cost }
+
+Market is Prices {
+  fn quote(self, from: Text, to: Text, _purge: Purge) -> Cost? fails Offline {
+    match (from[..], to[..]) {
+      ("black", "white") => 30
+      ("black", "gray") => 10
+      ("gray", "white") => @gray_to_white
+      else => none
+    }
+  }
+}
+
+fn quote_slowly(from: Color, to: Color, purge: Purge) -> Cost? {
+  _ = tasks.sleep(1s)
+  quote(from, to, purge)
+}
+
+test "planners that share a table each get the cheapest path for the price that they saw"
+    with Prices = Market { gray_to_white: 5 } {
+  booth = each(Booth.all)
+  sim.set_max_delay(100ms)
+  (_, paths) = simulate(
+    only: [],
+    () => tasks.all(
+      () => {
+        _ = tasks.sleep(20s)
+        Prices.gray_to_white = 25
+      },
+      // A search takes up to 10 s. The last two are under way when the price rises, and have yet to
+      // ask for it.
+      () => tasks.map([0s, 1s, 16s, 17s], delay => {
+        _ = tasks.sleep(delay)
+        booth.plan("black", "white", quote_slowly)
+      }),
+    ),
+  )
+
+  expect paths.map(path => path?.cost) == [15, 15, 30, 30]
+  expect paths.map(path => path?.steps.size) == [2, 2, 1, 1]
 }
