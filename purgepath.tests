@@ -11,6 +11,11 @@ test "a palette refuses a name that's listed twice, whatever its shade" {
   expect Palette.new([dark("gray"), light("white"), again]) fails DuplicateColor { name: "gray" }
 }
 
+test "a refusal's message names the color" {
+  expect "{DuplicateColor { name: "gray" }}" == "the palette has more than one color named \"gray\""
+  expect "{UnknownColor { name: "teal" }}" == "the palette has no color named \"teal\""
+}
+
 type Row = (Str, Str, Purge, Cost)
 
 fn shop() -> Palette {
@@ -100,7 +105,7 @@ test "a color that isn't in the palette is refused" {
 
 test "a test booth may take either purge from dark to light, and nobody else may after it" {
   palette = shop()
-  for (partial, expected) in [(5, "partial 5 = 5"), (95, "full 90 = 90")] {
+  for (partial, expected) in [(5, "partial 5 = 5"), (90, "full 90 = 90"), (95, "full 90 = 90")] {
     rows: List<Row> = [("black", "white", :full, 90), ("black", "white", :partial, partial)]
     sample = palette.cheapest_path_for_test_booth(
       "black",

@@ -57,6 +57,7 @@ fn Shop.expect_agreement(self, from: Color, to: Color) {
   for step in path.steps {
     expect step.from == visited.last() and @colors.has(step.to) and not visited.has(step.to)
     expect price(@prices, step.from, step.to, step.purge) == step.cost
+    expect step.purge == :full or price(@prices, step.from, step.to, :full) != step.cost
     expect @is_test_booth or not leaves_a_trace(step.from, step.to, step.purge)
     visited.push(step.to)
     total += step.cost
