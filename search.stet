@@ -104,10 +104,13 @@ fn search<E>(
         <= lookups_for(settled_before, colors.size) + 2 * (next - settled_count(labels[..next]))
 
       if labels[next] is some(known) and known.is_settled { continue }
+
+      // This color is unsettled, so its two lookups are within the limit.
       prove settled_count(labels)
         == settled_count(labels[..next]) + settled_count(labels[next + 1..])
       prove ask.calls.size + 2 <= lookups_for(settled_before + 1, colors.size)
       prove lookups_for(settled_before + 1, colors.size) <= colors.size * (colors.size - 1)
+
       (purge, cost) = cheaper_purge(colors[at], color, booth, cost_of) else continue
       total = label.total + cost
 
