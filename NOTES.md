@@ -8,7 +8,7 @@
 
 ## Rules that must always hold
 1. No trace of a dark color reaches a light one: every dark-to-light step is a full purge, unless
-   the test-booth function was used.
+   the test-booth function was used. That function is marked, so a production program can ban it.
 2. A path can be run as it stands: it leads from the current color to the next one, by purges that
    are in the table, at the table's prices.
 3. The cost that I'm quoted is the sum of the path's steps.
@@ -16,6 +16,8 @@
 5. A path never visits the same color twice.
 6. I'm told that a color can't be reached exactly when there's no path to it.
 7. Looking up a cost changes nothing.
+8. A call asks for each price at most once. If the table is changing, "the table" in rules 2, 4 and
+   6 is the prices that it gave during the call.
 
 ## Other rules
 - Names are compared exactly, so "White" and "white" are different colors.

@@ -62,17 +62,39 @@ A call asks for each price at most once and keeps none for later, so its answer 
 prices that it was given. With n colors, it makes at most n × (n − 1) lookups.
 
 ## What's proved
-These are proved of both functions, for any palette and any table of prices that stays the same
-during the call:
-- A path leads from the one color to the other, by purges that are in the table, at its prices.
-- Its cost is the sum of its steps, and no path in the table is cheaper. Outside a test booth, that
-  means no path that keeps the dark-to-light rule.
-- It never visits the same color twice.
-- The answer is none exactly when there's no such path.
-- The call ends and doesn't panic, and it fails exactly when a name isn't in the palette.
+These are proved of both functions, for any palette and whatever the lookup answers, even if its
+prices change during the call or it fails:
+- A path leads from the one color to the other, and never visits the same color twice.
+- Each step is a purge that the lookup offered during the call, at the price that it gave, and the
+  path's cost is the sum of its steps.
+- No path is cheaper at the prices that the lookup gave, whatever the ones that it wasn't asked for
+  may be. Outside a test booth, that means no path that keeps the dark-to-light rule.
+- The answer is none exactly when the lookup's answers leave no such path.
+- No price is asked for twice, none from a color to itself, and at most n × (n − 1) in all.
+- The call fails exactly when a name isn't in the palette or the lookup fails.
+- The call ends and doesn't panic, as long as that's true of the lookup.
+
+So if the table stays the same during the call, the path is in it and is its cheapest, which is
+proved too. If the table changes, a price may be out of date by the time that the call returns.
 
 Of `cheapest_path`, it's also proved that every dark-to-light step is a full purge, and that there's
-a full purge somewhere between any dark color and any light one that comes after it.
+a full purge somewhere between any dark color and any light one that comes after it. `Palette.new`
+is proved to keep its colors, and to refuse them exactly when a name is listed twice.
 
-These are only tested: lookups that change or fail, that each price is asked for once, and how ties
-are broken. Both functions are also compared with a model that tries every path.
+The proofs take your word for each color's shade, and assume that memory doesn't run out and the
+call isn't canceled. They're made for the lookups in proved.stet, which stand for any table that
+answers without waiting. To have a rule proved for your own lookup, claim it on your function that
+calls this package.
+
+## What's checked in other ways
+The compiler refuses a lookup that changes its table or a variable, and the test-booth function in a
+program that bans opt-outs. test/misuse.sh tries both in a user's project. A price that may be
+negative is checked at run time, and panics in your lookup, where it becomes a `Cost`.
+
+These are only tested:
+- Lookups that wait, and several planners that share one table.
+- Which failure a call reports, and that it asks for nothing more after one.
+- How ties are broken.
+- That the example above prints what's shown, and that a palette of 2,000 colors works.
+
+Both functions are also compared with a model that tries every path.
