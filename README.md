@@ -88,8 +88,11 @@ calls this package.
 
 ## What's checked in other ways
 The compiler refuses a lookup that changes its table or a variable, and the test-booth function in a
-program that bans opt-outs. test/misuse.sh tries both in a user's project. A price that may be
-negative is checked at run time, and panics in your lookup, where it becomes a `Cost`.
+program that bans opt-outs. test/misuse.sh tries both in a user's project. The compiler also checks
+that the package offers no way into its search but `cheapest_path` and the test-booth function.
+
+A price that may be negative is checked at run time, and panics in your lookup, where it becomes a
+`Cost`.
 
 These are only tested:
 - Lookups that wait, and several planners that share one table.

@@ -147,8 +147,11 @@ fn Palette.position_of(self, name: Str) -> Size fails UnknownColor {
   @colors.find_where(color => color.name == name) else fail UnknownColor { name }
 }
 
-// This is private, so that the marked function is the only way to choose sample_panels.
 type Booth = production | sample_panels
+
+// The marked function is the only way to choose sample_panels. Any other caller of search could
+// skip the full purge, even in a program that bans opt-outs.
+claim never uses search except [Palette.cheapest_path, Palette.cheapest_path_for_test_booth]
 
 fn may_skip_full_purge(booth: Booth, from: Color, to: Color) -> Bool {
   booth == :sample_panels or from.shade == :light or to.shade == :dark
