@@ -62,8 +62,8 @@ A call asks for each price at most once and keeps none for later, so its answer 
 prices that it was given. With n colors, it makes at most n × (n − 1) lookups.
 
 ## What's proved
-These are proved of both functions, for any palette and whatever the lookup answers, even if its
-prices change during the call or it fails:
+These are proved of both functions, for any palette and whatever the lookup answers, even if it
+waits, it fails or its prices change during the call:
 - A path leads from the one color to the other, and never visits the same color twice.
 - Each step is a purge that the lookup offered during the call, at the price that it gave, and the
   path's cost is the sum of its steps.
@@ -72,7 +72,7 @@ prices change during the call or it fails:
 - The answer is none exactly when the lookup's answers leave no such path.
 - No price is asked for twice, none from a color to itself, and at most n × (n − 1) in all.
 - The call fails exactly when a name isn't in the palette or the lookup fails.
-- The call ends and doesn't panic, as long as that's true of the lookup.
+- The call doesn't panic unless the lookup does. It ends, if the lookup ends without waiting.
 
 So if the table stays the same during the call, the path is in it and is its cheapest, which is
 proved too. If the table changes, a price may be out of date by the time that the call returns.
@@ -82,9 +82,9 @@ a full purge somewhere between any dark color and any light one that comes after
 is proved to keep its colors, and to refuse them exactly when a name is listed twice.
 
 The proofs take your word for each color's shade, and assume that memory doesn't run out and the
-call isn't canceled. They're made for the lookups in proved.stet, which stand for any table that
-answers without waiting. To have a rule proved for your own lookup, claim it on your function that
-calls this package.
+call isn't canceled. They're made for the lookups in proved.stet, which stand for a fixed table, a
+changing one and one that's waited for. To have a rule proved for your own lookup, claim it on your
+function that calls this package.
 
 ## What's checked in other ways
 The compiler refuses a lookup that changes its table or a variable, and the test-booth function in a
@@ -95,7 +95,7 @@ A price that may be negative is checked at run time, and panics in your lookup, 
 `Cost`.
 
 These are only tested:
-- Lookups that wait, and several planners that share one table.
+- That a call ends when its lookup waits, and that several planners can share one table.
 - Which failure a call reports, and that it asks for nothing more after one.
 - How ties are broken.
 - That the example above prints what's shown, and that a palette of 2,000 colors works.

@@ -1,6 +1,6 @@
 // A function that takes a lookup is only proved for the lookups that it's given. These give it one
-// that reads any fixed table, and one that may answer anything at any time. The package's users
-// can't call them.
+// that reads any fixed table, one that may answer anything at any time, and one that also waits.
+// The package's users can't call them.
 
 import ./purgepath {
   Color, Cost, Palette, Purge, PurgePath, Step, leads, never_returns, purges_dark_to_light_fully,
@@ -59,6 +59,44 @@ pub fn plan_live_sample(palette: Palette, from: Str, to: Str) -> PurgePath? {
   claim LivePrices.quote.calls.size == purgepath.ask.calls.size
 
   palette.cheapest_path_for_test_booth(from, to, LivePrices.quote)
+}
+
+// Like LivePrices, but each answer takes a wait, which may time out or be canceled. The functions
+// that use it don't claim to terminate, since that would need a limit on their total wait.
+pub port SlowPrices {
+  quote(from: Color, to: Color, purge: Purge) readonly within 1s -> priced(Cost) | unlisted
+}
+
+fn wait_for_quote(from: Color, to: Color, purge: Purge) -> Cost? {
+  match SlowPrices.quote(from, to, purge) {
+    :priced(cost) => cost
+    :unlisted => none
+    else => fail Offline {}
+  }
+}
+
+pub fn plan_slow_job(palette: Palette, from: Str, to: Str) -> PurgePath? {
+  claim never panics
+  claim succeeds
+    == (has_color(palette, from) and has_color(palette, to) and wait_for_quote never failed)
+  claim if succeeds and result is some(path) { is_well_formed(path, palette, from, to) }
+  claim if succeeds and result is some(path) {
+    purges_dark_to_light_fully(path.steps) and leaves_no_dark_trace(path.steps)
+  }
+
+  claim SlowPrices.quote.calls.size == purgepath.ask.calls.size
+
+  palette.cheapest_path(from, to, wait_for_quote)
+}
+
+pub fn plan_slow_sample(palette: Palette, from: Str, to: Str) -> PurgePath? {
+  claim never panics
+  claim succeeds
+    == (has_color(palette, from) and has_color(palette, to) and wait_for_quote never failed)
+  claim if succeeds and result is some(path) { is_well_formed(path, palette, from, to) }
+  claim SlowPrices.quote.calls.size == purgepath.ask.calls.size
+
+  palette.cheapest_path_for_test_booth(from, to, wait_for_quote)
 }
 
 spec fn is_well_formed(path: PurgePath, palette: Palette, from: Str, to: Str) -> Bool {
