@@ -71,7 +71,8 @@ waits, it fails or its prices change during the call:
   may be. Outside a test booth, that means no path that keeps the dark-to-light rule.
 - The answer is none exactly when the lookup's answers leave no such path.
 - No price is asked for twice, none from a color to itself, and at most n × (n − 1) in all.
-- The call fails exactly when a name isn't in the palette or the lookup fails.
+- The call fails exactly when a name isn't in the palette or the lookup fails. An unknown name is
+  reported as an `UnknownColor` with that name, and nothing is asked for after a lookup has failed.
 - The call doesn't panic unless the lookup does. It ends, if the lookup ends without waiting.
 
 So if the table stays the same during the call, the path is in it and is its cheapest, which is
@@ -96,7 +97,6 @@ A price that may be negative is checked at run time, and panics in your lookup, 
 
 These are only tested:
 - That a call ends when its lookup waits, and that several planners can share one table.
-- Which failure a call reports, and that it asks for nothing more after one.
 - How ties are broken.
 - That the example above prints what's shown, and that a palette of 2,000 colors works.
 

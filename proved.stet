@@ -3,8 +3,8 @@
 // The package's users can't call them.
 
 import ./purgepath {
-  Color, Cost, Palette, Purge, PurgePath, Step, leads, never_returns, purges_dark_to_light_fully,
-  total_cost,
+  Color, Cost, Palette, Purge, PurgePath, Step, UnknownColor, leads, never_returns,
+  purges_dark_to_light_fully, total_cost,
 }
 
 pub type Table = Map<(Color, Color, Purge), Cost>
@@ -39,6 +39,11 @@ pub fn plan_live_job(palette: Palette, from: Str, to: Str) -> PurgePath? {
   claim terminates
   claim succeeds
     == (has_color(palette, from) and has_color(palette, to) and LivePrices.quote never failed)
+  claim (fails UnknownColor { .. }) == not (has_color(palette, from) and has_color(palette, to))
+  claim if fails UnknownColor { name } {
+    name == if has_color(palette, from) { to } else { from }
+  }
+
   claim if succeeds and result is some(path) { is_well_formed(path, palette, from, to) }
   claim if succeeds and result is some(path) {
     purges_dark_to_light_fully(path.steps) and leaves_no_dark_trace(path.steps)
@@ -46,6 +51,9 @@ pub fn plan_live_job(palette: Palette, from: Str, to: Str) -> PurgePath? {
 
   // No lookup goes round `ask`, whose calls are the ones that the package's claims count.
   claim LivePrices.quote.calls.size == purgepath.ask.calls.size
+
+  // Nothing more is asked of a table that has failed.
+  claim before LivePrices.quote { LivePrices.quote never failed }
 
   palette.cheapest_path(from, to, LivePrices.quote)
 }
@@ -55,8 +63,14 @@ pub fn plan_live_sample(palette: Palette, from: Str, to: Str) -> PurgePath? {
   claim terminates
   claim succeeds
     == (has_color(palette, from) and has_color(palette, to) and LivePrices.quote never failed)
+  claim (fails UnknownColor { .. }) == not (has_color(palette, from) and has_color(palette, to))
+  claim if fails UnknownColor { name } {
+    name == if has_color(palette, from) { to } else { from }
+  }
+
   claim if succeeds and result is some(path) { is_well_formed(path, palette, from, to) }
   claim LivePrices.quote.calls.size == purgepath.ask.calls.size
+  claim before LivePrices.quote { LivePrices.quote never failed }
 
   palette.cheapest_path_for_test_booth(from, to, LivePrices.quote)
 }
@@ -79,12 +93,18 @@ pub fn plan_slow_job(palette: Palette, from: Str, to: Str) -> PurgePath? {
   claim never panics
   claim succeeds
     == (has_color(palette, from) and has_color(palette, to) and wait_for_quote never failed)
+  claim (fails UnknownColor { .. }) == not (has_color(palette, from) and has_color(palette, to))
+  claim if fails UnknownColor { name } {
+    name == if has_color(palette, from) { to } else { from }
+  }
+
   claim if succeeds and result is some(path) { is_well_formed(path, palette, from, to) }
   claim if succeeds and result is some(path) {
     purges_dark_to_light_fully(path.steps) and leaves_no_dark_trace(path.steps)
   }
 
   claim SlowPrices.quote.calls.size == purgepath.ask.calls.size
+  claim before wait_for_quote { wait_for_quote never failed }
 
   palette.cheapest_path(from, to, wait_for_quote)
 }
@@ -93,8 +113,14 @@ pub fn plan_slow_sample(palette: Palette, from: Str, to: Str) -> PurgePath? {
   claim never panics
   claim succeeds
     == (has_color(palette, from) and has_color(palette, to) and wait_for_quote never failed)
+  claim (fails UnknownColor { .. }) == not (has_color(palette, from) and has_color(palette, to))
+  claim if fails UnknownColor { name } {
+    name == if has_color(palette, from) { to } else { from }
+  }
+
   claim if succeeds and result is some(path) { is_well_formed(path, palette, from, to) }
   claim SlowPrices.quote.calls.size == purgepath.ask.calls.size
+  claim before wait_for_quote { wait_for_quote never failed }
 
   palette.cheapest_path_for_test_booth(from, to, wait_for_quote)
 }
