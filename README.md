@@ -97,6 +97,8 @@ A price that may be negative is checked at run time, and panics in your lookup, 
 
 These are only tested:
 - That a call ends when its lookup waits, and that several planners can share one table.
+- That a call carries on after a cancel or a deadline, for as long as its lookup answers.
+- That a negative price panics.
 - How ties are broken.
 - That the example above prints what's shown, and that a palette of 2,000 colors works.
 

@@ -154,3 +154,38 @@ test "planners that share a table each get the cheapest path for the price that 
   expect paths.map(path => path?.cost) == [15, 15, 30, 30]
   expect paths.map(path => path?.steps.size) == [2, 2, 1, 1]
 }
+
+// The search finds the direct purge first, and would return that if it gave up early.
+test "a search that runs out of time still gets the cheapest path, if its lookup answers"
+    with Prices = Market { gray_to_white: 5 } {
+  booth = each(Booth.all)
+  time_limit = 500ms + 1s * each(0..8)
+  outcome = tasks.within(time_limit, () => booth.plan("black", "white", quote_slowly)?.cost)
+  expect outcome == :cut_short(15)
+}
+
+test "a search that's canceled still gets the cheapest path, if its lookup answers"
+    with Prices = Market { gray_to_white: 5 } {
+  booth = each(Booth.all)
+  delay = 500ms + 1s * each(0..8)
+  (_, outcome) = tasks.race(
+    () => tasks.sleep(delay),
+    () => (booth.plan("black", "white", quote_slowly)?.cost, tasks.is_canceled()),
+  )
+
+  expect outcome == (15, true)
+}
+
+fn plan_at_flat_rate(booth: Booth, price: Int) -> i128? {
+  tasks.isolated(() => booth.plan("black", "white", (_, _, _) => price)?.cost)
+}
+
+test "a negative price panics, and never becomes a path's cost" {
+  booth = each(Booth.all)
+  sim.allow_panics(1)
+  expect plan_at_flat_rate(booth, 0) == 0
+  expect plan_at_flat_rate(booth, each(-1, Int.min_value())) fails tasks.StopReport {
+    reason: :panic,
+    ..,
+  }
+}
