@@ -1,10 +1,15 @@
 # Notes
 
 ## Open questions
+- **Does a "live price table" include one in Postgres or behind a web service?** The lookup is
+  `readonly`, and Stet refuses those calls there, so a planner has to load such prices first. To
+  allow Postgres, every user would have to trust this package with all of their program's rights.
+  To allow a web service, it would have to give up rule 7.
 - **Is a color just dark or light?** SPEC.md has no scale of darkness, so the planner marks each
   color as one or the other. Black to navy needs no full purge if both are marked dark.
 - **May any color be a flush color?** SPEC.md doesn't set some apart, so any color of the palette
-  may be one.
+  may be one. A planner can keep a color out by having its lookup return none for a purge into it,
+  unless it's the next job's.
 
 ## Rules that must always hold
 1. No trace of a dark color reaches a light one: every dark-to-light step is a full purge, unless

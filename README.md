@@ -58,6 +58,10 @@ The test-booth function is marked as an opt-out. To keep it out of a production 
 read a live table, and the compiler refuses one that changes it. If it fails, the call fails in the
 same way, so return none only for a purge that the line can't do.
 
+The table may be in memory, in a file or behind a `readonly` port. **The lookup can't query Postgres
+or a web service,** even through a port of your own, since Stet doesn't count those calls as
+`readonly`. Load such prices into a Map before the call, and have the lookup read that.
+
 A call asks for each price at most once and keeps none for later, so its answer is right for the
 prices that it was given. With n colors, it makes at most n × (n − 1) lookups.
 
@@ -91,6 +95,8 @@ function that calls this package.
 The compiler refuses a lookup that changes its table or a variable, and the test-booth function in a
 program that bans opt-outs. test/misuse.sh tries both in a user's project. The compiler also checks
 that the package offers no way into its search but `cheapest_path` and the test-booth function.
+test/remote_table.sh checks that it refuses a lookup that queries Postgres or a web service, and
+accepts one that reads what was loaded from them.
 
 A price that may be negative is checked at run time, and panics in your lookup, where it becomes a
 `Cost`.

@@ -2,7 +2,8 @@
 
 import purgepath { Color, Cost, Palette, Purge, PurgePath }
 
-// A real planner would answer this from its database. The lookup can only call what's readonly.
+// The lookup can only call what's readonly, and a database query isn't. So a real planner would
+// answer this from prices that it has loaded.
 port Prices {
   cents(from: Str, to: Str, purge: Purge) readonly -> Cost?
 }

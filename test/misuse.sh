@@ -39,22 +39,6 @@ fn main() {
 END
 }
 
-give_up() {
-  echo "$1" >&2
-  cat src/main.stet "$scratch/report" >&2
-  exit 1
-}
-
-expect_accepted() {
-  stet check >"$scratch/report" 2>&1 || give_up "this program should be accepted"
-}
-
-# expect_refused CODE: that's the code of the compiler's error.
-expect_refused() {
-  if stet check >"$scratch/report" 2>&1; then give_up "this program should be refused"; fi
-  grep -q "error: $1:" "$scratch/report" || give_up "the error should be $1"
-}
-
 # A lookup may read a table or a variable, but can't change either.
 for method in cheapest_path cheapest_path_for_test_booth; do
   write_planner $method 'Prices.quote()'

@@ -15,3 +15,19 @@ ban_opt_outs() {
   mv limited package.stet
   grep -q 'nobody may use other opt-outs' package.stet
 }
+
+give_up() {
+  echo "$1" >&2
+  cat src/main.stet "$scratch/report" >&2
+  exit 1
+}
+
+expect_accepted() {
+  stet check >"$scratch/report" 2>&1 || give_up "this program should be accepted"
+}
+
+# expect_refused CODE: that's the code of the compiler's error.
+expect_refused() {
+  if stet check >"$scratch/report" 2>&1; then give_up "this program should be refused"; fi
+  grep -q "error: $1:" "$scratch/report" || give_up "the error should be $1"
+}
