@@ -92,11 +92,10 @@ changing one and one that's waited for. To have a rule proved for your own looku
 function that calls this package.
 
 ## What's checked in other ways
-The compiler refuses a lookup that changes its table or a variable, and the test-booth function in a
-program that bans opt-outs. test/misuse.sh tries both in a user's project. The compiler also checks
-that the package offers no way into its search but `cheapest_path` and the test-booth function.
-test/remote_table.sh checks that it refuses a lookup that queries Postgres or a web service, and
-accepts one that reads what was loaded from them.
+The compiler refuses a lookup that changes its table or a variable, one that queries Postgres or a
+web service, and the test-booth function in a program that bans opt-outs. test/misuse.sh and
+test/remote_table.sh try those in a user's project. The compiler also checks that the package offers
+no way into its search but `cheapest_path` and the test-booth function.
 
 A price that may be negative is checked at run time, and panics in your lookup, where it becomes a
 `Cost`.
