@@ -1,15 +1,7 @@
 # Notes
 
 ## Open questions
-- **Does a "live price table" include one in Postgres or behind a web service?** The lookup is
-  `readonly`, and Stet refuses those calls there, so a planner has to load such prices first. To
-  allow Postgres, every user would have to trust this package with all of their program's rights.
-  To allow a web service, it would have to give up rule 7.
-- **Is a color just dark or light?** SPEC.md has no scale of darkness, so the planner marks each
-  color as one or the other. Black to navy needs no full purge if both are marked dark.
-- **May any color be a flush color?** SPEC.md doesn't set some apart, so any color of the palette
-  may be one. A planner can keep a color out by having its lookup return none for a purge into it,
-  unless it's the next job's.
+None. The owner has settled the three earlier ones, which are marked as decided below.
 
 ## Rules that must always hold
 1. No trace of a dark color reaches a light one: every dark-to-light step is a full purge, unless
@@ -22,9 +14,17 @@
 6. I'm told that a color can't be reached exactly when there's no path to it.
 7. Looking up a cost changes nothing.
 8. A call asks for each price at most once. If the table is changing, "the table" in rules 2, 4 and
-   6 is the prices that it gave during the call.
+   6 is the prices that it gave during the call. The same goes for a whole shift, in rules 9 to 11.
+9. A shift's plan runs every job exactly once, in wave order, and can be run as it stands, with a
+   full purge on every dark-to-light step and no reserved color as a flush.
+10. A plan's total is the sum of its changeovers, and no plan that keeps the rules is cheaper.
+11. I'm told that a shift has no plan exactly when none keeps the rules.
 
 ## Other rules
+- Decided: a color is just dark or light. Black to navy needs no full purge if both are dark.
+- Decided: any color may be a flush color, unless a shift reserves it.
+- Decided: the lookup can't change anything, so prices in a database or a web service are loaded
+  first.
 - Names are compared exactly, so "White" and "white" are different colors.
 - The path from a color to itself has no steps and costs 0, whatever the table says.
 - A price applies only in its own direction.
@@ -33,3 +33,12 @@
   ties depend on the palette's order, and the same inputs always give the same path.
 - If the table has only a partial purge from a dark color to a light one, that step can't be used
   outside a test booth. It isn't treated as a full purge at the partial one's price.
+- A shift's jobs of one color in one wave run back to back, in booked order.
+- A shift's changeovers keep the rules of a single path, ties included, and never use a reserved
+  color as a flush. It may still be the starting color, a job's color or the closing color.
+- Of a shift's orders that cost the same, the plan is the one whose first job was booked earliest,
+  then whose second was, and so on.
+- A shift is refused, before any price is asked for, if it names a color that isn't in the palette,
+  has two jobs with one name, or has a wave of more than 16 colors.
+- Jobs' names are compared exactly too. A wave's number may be 0 or negative, and a color may be
+  reserved twice.
