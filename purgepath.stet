@@ -152,6 +152,7 @@ type Booth = production | sample_panels
 // The marked function is the only way to choose sample_panels. Any other caller of search could
 // skip the full purge, even in a program that bans opt-outs.
 claim never uses search except [Palette.cheapest_path, Palette.cheapest_path_for_test_booth]
+claim never uses label_colors except [search]
 
 fn may_skip_full_purge(booth: Booth, from: Color, to: Color) -> Bool {
   booth == :sample_panels or from.shade == :light or to.shade == :dark

@@ -44,10 +44,43 @@ fn search<E>(
   claim before ask(a, b, purge) { a != b and ask(a, b, purge) never called }
   claim ask.calls.size <= colors.size * (colors.size - 1)
 
+  path_between(start, goal, colors, label_colors(colors, start, goal, booth, cost_of))
+}
+
+// Labels the colors, from the start outward. It stops once the goal's label is the cheapest, or
+// with no goal, once they all are. A color that can't be reached gets no label.
+fn label_colors<E>(
+  colors: [Color],
+  start: Size,
+  goal: Size?,
+  booth: Booth,
+  cost_of: readonly fn(Color, Color, Purge) -> Cost? fails E,
+) -> List<Label?> fails E {
+  proved require start < colors.size, has_distinct_names(colors)
+  claim if succeeds { is_sound(result, colors, start, booth) }
+  claim if succeeds { links_are_priced(result, colors, cost_of) }
+  claim every end in 0..colors.size {
+    if succeeds and (goal is none or goal == end) {
+      is_cheapest(end, result, colors, start, booth, cost_of)
+    }
+  }
+
+  claim if succeeds { links_are_quoted(result, colors) }
+  claim every prices: Table {
+    every end in 0..colors.size {
+      if succeeds and fits_the_answers(prices) and (goal is none or goal == end) {
+        is_cheapest(end, result, colors, start, booth, (a, b, purge) => prices.get((a, b, purge)))
+      }
+    }
+  }
+
+  claim before ask(a, b, purge) { a != b and ask(a, b, purge) never called }
+  claim ask.calls.size <= colors.size * (colors.size - 1)
+
   var labels = List<Label?>.filled(colors.size, none)
   labels[start] = Label { total: 0, step_count: proof_only(0), link: none }
   while nearest_unsettled(labels) is some((at, label)) {
-    invariant is_sound(labels, colors, start, booth) and not is_settled(labels, goal)
+    invariant is_sound(labels, colors, start, booth)
     invariant settled_are_nearest(labels)
     invariant links_are_priced(labels, colors, cost_of)
     invariant settled_are_extended(labels, colors, booth, cost_of, but: none)
@@ -57,38 +90,12 @@ fn search<E>(
     invariant ask.calls.size <= lookups_for(settled_count(labels), colors.size)
     decreases labels.size - settled_count(labels)
 
-    if at == goal {
-      prove every other: List<Step> {
-        if is_rival(other, colors, start, goal, booth, cost_of) { label.total <= total_cost(other) }
-      } by {
-        crosses_the_frontier(other, goal, labels, colors, start, booth, cost_of)
-      }
-
-      prove every prices: Table {
-        every other: List<Step> {
-          if is_live_rival(other, prices, colors, start, goal, booth) {
-            label.total <= total_cost(other)
-          }
-        }
-      } by {
-        crosses_the_frontier(
-          other,
-          goal,
-          labels,
-          colors,
-          start,
-          booth,
-          (a, b, purge) => prices.get((a, b, purge)),
-        )
-      }
-
-      return PurgePath { steps: steps_between(start, goal, colors, labels), cost: label.total }
-    }
+    if at == goal { break }
 
     spec settled_before = settled_count(labels)
     labels[at] = Label { ..label, is_settled: true }
     for next, color in colors {
-      invariant is_sound(labels, colors, start, booth) and not is_settled(labels, goal)
+      invariant is_sound(labels, colors, start, booth)
       invariant labels[at] == Label { ..label, is_settled: true }
       invariant settled_count(labels) == settled_before + 1
       invariant is_frontier(labels, label.total)
@@ -121,29 +128,30 @@ fn search<E>(
     }
   }
 
-  prove every other: List<Step> { not is_rival(other, colors, start, goal, booth, cost_of) } by {
-    if is_rival(other, colors, start, goal, booth, cost_of) {
-      crosses_the_frontier(other, goal, labels, colors, start, booth, cost_of)
-    }
+  prove every end in 0..colors.size {
+    if goal is none or goal == end { is_cheapest(end, labels, colors, start, booth, cost_of) }
+  } by {
+    finds_the_cheapest(end, labels, colors, start, booth, cost_of)
   }
 
   prove every prices: Table {
-    every other: List<Step> { not is_live_rival(other, prices, colors, start, goal, booth) }
-  } by {
-    if is_live_rival(other, prices, colors, start, goal, booth) {
-      crosses_the_frontier(
-        other,
-        goal,
-        labels,
-        colors,
-        start,
-        booth,
-        (a, b, purge) => prices.get((a, b, purge)),
-      )
+    every end in 0..colors.size {
+      if fits_the_answers(prices) and (goal is none or goal == end) {
+        is_cheapest(end, labels, colors, start, booth, (a, b, purge) => prices.get((a, b, purge)))
+      }
     }
+  } by {
+    finds_the_cheapest(
+      end,
+      labels,
+      colors,
+      start,
+      booth,
+      (a, b, purge) => prices.get((a, b, purge)),
+    )
   }
 
-  none
+  labels
 }
 
 fn nearest_unsettled(labels: [Label?]) -> (Size, Label)? {
@@ -198,6 +206,14 @@ fn ask<E>(
   cost_of: readonly fn(Color, Color, Purge) -> Cost? fails E,
 ) -> Cost? fails E {
   cost_of(from, to, purge)
+}
+
+fn path_between(start: Size, goal: Size, colors: [Color], labels: [Label?]) -> PurgePath? {
+  proved require labels.size == colors.size, is_tree(labels, start), has_distinct_names(colors)
+  proved require goal < labels.size
+
+  label = try labels[goal]
+  PurgePath { steps: steps_between(start, goal, colors, labels), cost: label.total }
 }
 
 // Follows the links back from the goal.

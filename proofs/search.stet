@@ -186,6 +186,48 @@ proof fn crosses_the_frontier(
   }
 }
 
+// No path to a color costs less than its label, and if it has no label, there's no path.
+spec fn is_cheapest(
+  end: Int,
+  labels: [Label?],
+  colors: [Color],
+  start: Int,
+  booth: Booth,
+  cost_of: fn(Color, Color, Purge) -> Cost?,
+) -> Bool {
+  every other: List<Step> {
+    if is_rival(other, colors, start, end, booth, cost_of) {
+      is_within(labels, end, total_cost(other))
+    }
+  }
+}
+
+// A color's label is the cheapest once no unsettled color is nearer.
+proof fn finds_the_cheapest(
+  end: Int,
+  labels: [Label?],
+  colors: [Color],
+  start: Int,
+  booth: Booth,
+  cost_of: fn(Color, Color, Purge) -> Cost?,
+) {
+  require labels.size == colors.size, has_distinct_names(colors), is_within(labels, start, 0)
+  require settled_are_extended(labels, colors, booth, cost_of, but: none)
+  require every at in 0..labels.size {
+    if labels[at] is some(label) and not label.is_settled { is_within(labels, end, label.total) }
+  }
+
+  claim is_cheapest(end, labels, colors, start, booth, cost_of)
+
+  prove every other: List<Step> {
+    if is_rival(other, colors, start, end, booth, cost_of) {
+      is_within(labels, end, total_cost(other))
+    }
+  } by {
+    crosses_the_frontier(other, end, labels, colors, start, booth, cost_of)
+  }
+}
+
 // No price has been asked for out of a color that's still to be settled.
 spec fn only_asked_from_settled(labels: [Label?], colors: [Color]) -> Bool {
   every at in 0..colors.size { is_settled(labels, at) or ask(colors[at]) never called }
