@@ -1,8 +1,8 @@
-// Chooses the cheapest way to purge a paint line from one color to the next.
+// Chooses the cheapest way to purge a paint line from one color to the next, or over a whole shift.
 
 pub module
 
-part search, proofs/search
+part search, shift, changeovers, proofs/search
 
 pub type Shade = dark | light
 
@@ -20,7 +20,7 @@ pub data Step { from: Color, to: Color, purge: Purge, cost: Cost }
 // The cost is the sum of the steps' costs. It's wider than they are, so it can't overflow.
 pub data PurgePath { steps: List<Step>, cost: i128 }
 
-// The colors that a line can hold. Any of them may be used as a flush color.
+// The colors that a line can hold. Any of them may be a flush color, unless a shift reserves it.
 pub type Palette { pub readonly colors: List<Color> }
   claim has_distinct_names(@colors)
 
@@ -152,7 +152,7 @@ type Booth = production | sample_panels
 // The marked function is the only way to choose sample_panels. Any other caller of search could
 // skip the full purge, even in a program that bans opt-outs.
 claim never uses search except [Palette.cheapest_path, Palette.cheapest_path_for_test_booth]
-claim never uses label_colors except [search]
+claim never uses label_colors except [search, PriceSheet.labels_from]
 
 fn may_skip_full_purge(booth: Booth, from: Color, to: Color) -> Bool {
   booth == :sample_panels or from.shade == :light or to.shade == :dark

@@ -1,0 +1,85 @@
+// Plans a whole shift: the order of its jobs, and the changeover before each.
+
+part of purgepath
+
+// The color is a name in the palette. Every job of a lower wave runs before any of a higher one.
+pub data Job { name: Text, color: Text, wave: Int }
+
+pub data Shift {
+  start: Text,                // The color that's in the line now.
+  jobs: List<Job>,            // In booked order.
+  closing: Text? = none,      // The color that the line must be left in.
+  reserved: List<Text> = [],  // The colors that are never used as a flush.
+}
+
+// The changeover comes before the job.
+pub data PlannedJob { job: Job, changeover: PurgePath }
+
+// The jobs are in running order. There's a closing changeover if the shift has a closing color, and
+// the cost is the sum of all the changeovers.
+pub data ShiftPlan { jobs: List<PlannedJob>, closing: PurgePath?, cost: i128 }
+
+// Returns the cheapest plan for the whole shift, or none if no order of its jobs can be run. Jobs
+// of one color in one wave run back to back, in booked order. Of orders that cost the same, it
+// takes the one whose first job was booked earliest, then whose second was, and so on.
+//
+// cost_of is as for cheapest_path, and is asked for each price at most once in the whole call.
+pub fn Palette.plan_shift<E>(
+  self,
+  shift: Shift,
+  cost_of: readonly fn(from: Color, to: Color, purge: Purge) -> Cost? fails E,
+) -> ShiftPlan? fails UnknownColor | E {
+  positions = positions_of(@colors)
+  check_colors(shift, positions)
+  waves = waves_of(shift.jobs)
+  sheet = PriceSheet { colors: @colors, positions, rows: ask_for_all(@colors, cost_of) }
+  changeovers = Changeovers.new(sheet, shift)
+  plan_in_order(
+    waves.flat_map(wave => wave.batches.flat_map(batch => batch.jobs)),
+    shift,
+    changeovers,
+  )
+}
+
+fn check_colors(shift: Shift, positions: Map<Text, Size>) fails UnknownColor {
+  check_color(shift.start, positions)
+  for job in shift.jobs { check_color(job.color, positions) }
+  if shift.closing is some(name) { check_color(name, positions) }
+  for name in shift.reserved { check_color(name, positions) }
+}
+
+fn check_color(name: Str, positions: Map<Text, Size>) fails UnknownColor {
+  if not positions.has(name) { fail UnknownColor { name } }
+}
+
+// The jobs of one color in one wave, in booked order.
+type Batch { color: Text, jobs: List<Job> }
+
+// The batches are in the order in which their first jobs were booked.
+type Wave { number: Int, batches: List<Batch> }
+
+// Returns the waves from the lowest to the highest.
+fn waves_of(jobs: [Job]) -> List<Wave> {
+  var waves = jobs.group_by(job => job.wave).map((number, members) => Wave {
+    number,
+    batches: members.group_by(job => job.color).map((color, batch) => Batch { color, jobs: batch }),
+  })
+
+  waves.sort_by(wave => wave.number)
+  waves
+}
+
+// Returns none if one of the changeovers can't be made.
+fn plan_in_order(order: [Job], shift: Shift, changeovers: Changeovers) -> ShiftPlan? {
+  var jobs = List<PlannedJob>(), cost: i128 = 0, in_line: Str = shift.start
+  for job in order {
+    changeover = try changeovers.path(in_line, job.color)
+    cost += changeover.cost
+    jobs.push(PlannedJob { job, changeover })
+    in_line = job.color
+  }
+
+  last_color = shift.closing else return ShiftPlan { jobs, closing: none, cost }
+  closing = try changeovers.path(in_line, last_color)
+  ShiftPlan { jobs, cost: cost + closing.cost, closing }
+}

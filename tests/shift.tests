@@ -1,0 +1,125 @@
+// Shifts that are worked out by hand, most of them by the owner.
+
+import purgepath { Color, Cost, Job, Palette, Purge, PurgePath, Shift, ShiftPlan, UnknownColor }
+
+fn shop() -> Palette {
+  Palette.new([
+    Color { name: "white", shade: :light },
+    Color { name: "gray", shade: :light },
+    Color { name: "gold", shade: :light },
+    Color { name: "red", shade: :dark },
+    Color { name: "black", shade: :dark },
+    Color { name: "blue", shade: :dark },
+  ])
+}
+
+table listed(from: Str, to: Str, purge: Purge) -> Cost? {
+  "white" | "gray"  | :partial => 5
+  "white" | "gold"  | :partial => 5
+  "white" | "blue"  | :partial => 5
+  "white" | "red"   | :partial => 10
+  "white" | "black" | :partial => 10
+  "gray"  | "white" | :partial => 10
+  "gray"  | "red"   | :partial => 10
+  "gray"  | "black" | :partial => 8
+  "red"   | "black" | :partial => 5
+  "red"   | "gray"  | :full    => 45
+  "black" | "red"   | :partial => 5
+  "black" | "white" | :partial => 15
+  "black" | "gray"  | :full    => 40
+  "black" | "white" | :full    => 90
+  _       | _       | _        => none
+}
+
+fn job(name: Str, color: Str, wave: Int = 1) -> Job { Job { name, color, wave } }
+
+fn plan(shift: Shift) -> ShiftPlan? {
+  shop().plan_shift(shift, (from, to, purge) => listed(from.name, to.name, purge))
+}
+
+// Each job's name and the cost of its changeover, and then the total.
+fn describe(found: ShiftPlan?) -> Text {
+  whole = found else return "no plan"
+  var parts = whole.jobs.map(planned => "{planned.job.name} {planned.changeover.cost}")
+  if whole.closing is some(path) { parts.push("close {path.cost}") }
+  "{parts.join(", ")} = {whole.cost}"
+}
+
+fn route(found: PurgePath?) -> Text {
+  path = found else return "none"
+  path.steps.map(step => "{step.purge.name} to {step.to.name}").join(", ")
+}
+
+test "waves run from the lowest up, and a color's jobs in each run together as booked" {
+  jobs: List<Job> = [
+    job("A", "black", Int.max_value()),
+    job("B", "white", 0),
+    job("C", "gray", 0),
+    job("D", "white", 0),
+    job("E", "white", Int.min_value()),
+  ]
+
+  found = plan(Shift { start: "white", jobs })
+  expect describe(found) == "E 0, B 0, D 0, C 5, A 8 = 13"
+  expect found?.jobs[2]
+    == purgepath.PlannedJob { job: jobs[3], changeover: PurgePath { steps: [], cost: 0 } }
+}
+
+test "a shift with no jobs has only its closing changeover" {
+  closed = plan(Shift { start: "black", jobs: [], closing: "white" })
+  expect describe(closed) == "close 50 = 50"
+  expect route(closed?.closing) == "full to gray, partial to white"
+  expect describe(plan(Shift { start: "black", jobs: [], closing: "black" })) == "close 0 = 0"
+  expect describe(plan(Shift { start: "gold", jobs: [], closing: "white" })) == "no plan"
+  expect plan(Shift { start: "black", jobs: [] }) == ShiftPlan { jobs: [], closing: none, cost: 0 }
+}
+
+test "a reserved color is never a flush" {
+  shift = Shift { start: "black", jobs: [job("A", "white")] }
+  expect describe(plan(shift)) == "A 50 = 50"
+  expect route(plan(shift)?.jobs[0].changeover) == "full to gray, partial to white"
+
+  direct = plan(Shift { ..shift, reserved: ["gray"] })
+  expect describe(direct) == "A 90 = 90"
+  expect route(direct?.jobs[0].changeover) == "full to white"
+}
+
+test "a reserved color may be the starting color, a job's color or the closing color" {
+  reserved: List<Text> = ["black", "gray", "white", "gray"]
+  shift = Shift { start: "black", jobs: [job("A", "gray")], closing: "white", reserved }
+  expect describe(plan(shift)) == "A 40, close 10 = 50"
+}
+
+data Offline {}
+
+port Prices {
+  quote(from: Text, to: Text, purge: Purge) readonly -> Cost? fails Offline
+}
+
+fn plan_live(palette: Palette, shift: Shift) -> ShiftPlan? {
+  palette.plan_shift(shift, (from, to, purge) => Prices.quote(from.name, to.name, purge))
+}
+
+// A price goes up by 1,000 once it has been asked for.
+type RisingPrices { asked: Set<(Text, Text, Purge)> = Set() }
+
+RisingPrices is Prices {
+  fn quote(edit self, from: Text, to: Text, purge: Purge) -> Cost? fails Offline {
+    is_first = @asked.add((from, to, purge))
+    listed(from, to, purge).map(cost => if is_first { cost } else { cost + 1000 })
+  }
+}
+
+test "an unknown color is refused wherever it's given, before any price is asked for"
+    with Prices = RisingPrices {} {
+  known = Shift { start: "white", jobs: [job("A", "gray")], closing: "red", reserved: ["gold"] }
+  shift = each(
+    Shift { ..known, start: "teal" },
+    Shift { ..known, jobs: [job("A", "gray"), job("B", "teal", 2)] },
+    Shift { ..known, closing: "teal" },
+    Shift { ..known, reserved: ["gold", "teal"] },
+  )
+
+  expect plan_live(shop(), shift) fails UnknownColor { name: "teal" }
+  expect Prices.quote never called
+}
