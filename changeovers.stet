@@ -69,6 +69,10 @@ fn Changeovers.new(take sheet: PriceSheet, shift: Shift) -> Changeovers {
   Changeovers { sheet, labels }
 }
 
+fn Changeovers.cost(self, from: Str, to: Str) -> i128? {
+  @labels[from][@sheet.positions[to]]?.total
+}
+
 fn Changeovers.path(self, from: Str, to: Str) -> PurgePath? {
   path_between(@sheet.positions[from], @sheet.positions[to], @sheet.colors, @labels[from])
 }

@@ -2,7 +2,7 @@
 
 pub module
 
-part search, shift, changeovers, proofs/search
+part search, shift, changeovers, order, proofs/search
 
 pub type Shade = dark | light
 

@@ -19,6 +19,17 @@ pub data PlannedJob { job: Job, changeover: PurgePath }
 // the cost is the sum of all the changeovers.
 pub data ShiftPlan { jobs: List<PlannedJob>, closing: PurgePath?, cost: i128 }
 
+// The time that it takes to order a wave doubles with each color.
+pub const max_colors_per_wave = 16
+
+pub data TooManyColors { wave: Int }
+
+TooManyColors is Shown {
+  fn text(self) -> Text {
+    "wave {@wave} has more than {max_colors_per_wave} different colors"
+  }
+}
+
 // Returns the cheapest plan for the whole shift, or none if no order of its jobs can be run. Jobs
 // of one color in one wave run back to back, in booked order. Of orders that cost the same, it
 // takes the one whose first job was booked earliest, then whose second was, and so on.
@@ -28,17 +39,13 @@ pub fn Palette.plan_shift<E>(
   self,
   shift: Shift,
   cost_of: readonly fn(from: Color, to: Color, purge: Purge) -> Cost? fails E,
-) -> ShiftPlan? fails UnknownColor | E {
+) -> ShiftPlan? fails UnknownColor | TooManyColors | E {
   positions = positions_of(@colors)
   check_colors(shift, positions)
   waves = waves_of(shift.jobs)
   sheet = PriceSheet { colors: @colors, positions, rows: ask_for_all(@colors, cost_of) }
   changeovers = Changeovers.new(sheet, shift)
-  plan_in_order(
-    waves.flat_map(wave => wave.batches.flat_map(batch => batch.jobs)),
-    shift,
-    changeovers,
-  )
+  plan_in_order(try cheapest_order(waves, shift, changeovers), shift, changeovers)
 }
 
 fn check_colors(shift: Shift, positions: Map<Text, Size>) fails UnknownColor {
@@ -56,17 +63,20 @@ fn check_color(name: Str, positions: Map<Text, Size>) fails UnknownColor {
 type Batch { color: Text, jobs: List<Job> }
 
 // The batches are in the order in which their first jobs were booked.
-type Wave { number: Int, batches: List<Batch> }
+type Wave { number: Int, batches: List<Batch> } where batches.size <= max_colors_per_wave
 
 // Returns the waves from the lowest to the highest.
-fn waves_of(jobs: [Job]) -> List<Wave> {
-  var waves = jobs.group_by(job => job.wave).map((number, members) => Wave {
-    number,
-    batches: members.group_by(job => job.color).map((color, batch) => Batch { color, jobs: batch }),
-  })
-
+fn waves_of(jobs: [Job]) -> List<Wave> fails TooManyColors {
+  var waves = List<Wave>()
+  for number, members in jobs.group_by(job => job.wave) { waves.push(Wave.new(number, members)) }
   waves.sort_by(wave => wave.number)
   waves
+}
+
+fn Wave.new(number: Int, jobs: [Job]) -> Wave fails TooManyColors {
+  by_color = jobs.group_by(job => job.color)
+  if by_color.size > max_colors_per_wave { fail TooManyColors { wave: number } }
+  Wave { number, batches: by_color.map((color, members) => Batch { color, jobs: members }) }
 }
 
 // Returns none if one of the changeovers can't be made.

@@ -1,6 +1,9 @@
 // Shifts that are worked out by hand, most of them by the owner.
 
-import purgepath { Color, Cost, Job, Palette, Purge, PurgePath, Shift, ShiftPlan, UnknownColor }
+import purgepath {
+  Color, Cost, Job, Palette, PlannedJob, Purge, PurgePath, Shift, ShiftPlan, TooManyColors,
+  UnknownColor,
+}
 
 fn shop() -> Palette {
   Palette.new([
@@ -61,8 +64,54 @@ test "waves run from the lowest up, and a color's jobs in each run together as b
 
   found = plan(Shift { start: "white", jobs })
   expect describe(found) == "E 0, B 0, D 0, C 5, A 8 = 13"
-  expect found?.jobs[2]
-    == purgepath.PlannedJob { job: jobs[3], changeover: PurgePath { steps: [], cost: 0 } }
+  expect found?.jobs[2] == PlannedJob { job: jobs[3], changeover: PurgePath { steps: [], cost: 0 } }
+}
+
+fn five_jobs() -> Shift {
+  Shift {
+    start: "white",
+    jobs: [
+      job("A", "black"),
+      job("B", "white"),
+      job("C", "red"),
+      job("D", "gray"),
+      job("E", "white"),
+    ],
+  }
+}
+
+test "one wave runs in its cheapest order" {
+  expect describe(plan(five_jobs())) == "B 0, E 0, D 5, A 8, C 5 = 18"
+}
+
+test "a wave is made dearer if that saves more on a later one" {
+  jobs: List<Job> = [job("B", "gray", 3), job("C", "black", 3)]
+  expect describe(plan(Shift { start: "white", jobs })) == "B 5, C 8 = 13"
+
+  found = plan(Shift { start: "white", jobs: [job("A", "white", 7)] + jobs })
+  expect describe(found) == "C 10, B 40, A 10 = 60"
+  expect route(found?.jobs[1].changeover) == "full to gray"
+}
+
+test "the closing changeover counts toward the order" {
+  shift = Shift { start: "white", jobs: [job("B", "gray"), job("C", "black")], closing: "white" }
+  expect describe(plan(shift)) == "C 10, B 40, close 10 = 60"
+}
+
+test "a tie goes to the job that was booked first" {
+  (first, second) = each(("red", "black"), ("black", "red"))
+  shift = Shift { start: "white", jobs: [job("A", first), job("B", second)] }
+  expect describe(plan(shift)) == "A 10, B 5 = 15"
+}
+
+test "a dead end runs last, or there's no plan" {
+  found = plan(Shift { start: "white", jobs: [job("A", "gold"), job("B", "red")] })
+  expect describe(found) == "B 10, A 60 = 70"
+  expect route(found?.jobs[1].changeover) == "full to gray, partial to white, partial to gold"
+
+  expect plan(Shift { start: "white", jobs: [job("A", "gold"), job("B", "red", 2)] }) is none
+  expect plan(Shift { start: "white", jobs: [job("A", "gold"), job("B", "blue")] }) is none
+  expect plan(Shift { start: "white", jobs: [job("A", "gold")], closing: "white" }) is none
 }
 
 test "a shift with no jobs has only its closing changeover" {
@@ -88,6 +137,16 @@ test "a reserved color may be the starting color, a job's color or the closing c
   reserved: List<Text> = ["black", "gray", "white", "gray"]
   shift = Shift { start: "black", jobs: [job("A", "gray")], closing: "white", reserved }
   expect describe(plan(shift)) == "A 40, close 10 = 50"
+
+  jobs: List<Job> = [job("A", "white"), job("B", "gray")]
+  expect describe(plan(Shift { start: "black", jobs, reserved: ["gray"] })) == "B 40, A 10 = 50"
+}
+
+// A, B, C, D would cost the same, and would win the tie.
+test "a color's jobs aren't split up" {
+  jobs: List<Job> = [job("A", "white"), job("B", "black"), job("C", "white"), job("D", "gold", 2)]
+  shift = Shift { start: "white", jobs, reserved: ["white", "gray"] }
+  expect describe(plan(shift)) == "B 10, A 90, C 0, D 5 = 105"
 }
 
 data Offline {}
@@ -122,4 +181,19 @@ test "an unknown color is refused wherever it's given, before any price is asked
 
   expect plan_live(shop(), shift) fails UnknownColor { name: "teal" }
   expect Prices.quote never called
+}
+
+test "a wave may have 16 colors, and one with 17 is refused before any price is asked for"
+    with Prices = RisingPrices {} {
+  palette = Palette.new(List.filled_by(17, i => Color { name: "{i}", shade: :light }))
+  var jobs = List.filled_by(17, i => job("job {i}", "{i}", 4))
+  expect plan_live(palette, Shift { start: "0", jobs }) fails TooManyColors { wave: 4 }
+  expect Prices.quote never called
+
+  // It's the colors that count, and not the jobs.
+  jobs[0].wave = 5
+  jobs.push(job("again", "1", 4))
+  found = palette.plan_shift(Shift { start: "0", jobs }, (_, _, _) => 1)
+  expect found?.jobs.map(planned => planned.job) == [jobs[1], jobs[17]] + jobs[2..17] + [jobs[0]]
+  expect found?.cost == 17
 }

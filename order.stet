@@ -1,0 +1,95 @@
+// Finds a shift's cheapest order by dynamic programming (Held-Karp). A wave's table says what it
+// costs to finish the whole shift, from each of its colors and with each set of its batches left.
+// A cost of none means that it can't be done.
+
+part of purgepath
+
+// Some of a wave's batches, with a bit for each position.
+type BatchSet = Int where 0 <= it < 1 << max_colors_per_wave
+
+fn Wave.all_batches(self) -> BatchSet { (1 << @batches.size) - 1 }
+fn includes(set: BatchSet, at: Size) -> Bool { (set >> at) & 1 == 1 }
+fn excluding(set: BatchSet, at: Size) -> BatchSet { set & ~(1 << at) }
+
+// If there are no jobs, it's left to the caller to find out whether the line can be closed.
+fn cheapest_order(waves: [Wave], shift: Shift, changeovers: Changeovers) -> List<Job>? {
+  after = costs_after_waves(waves, shift, changeovers)
+  var order = List<Job>(), in_line: Str = shift.start
+  for at, wave in waves {
+    // A table takes up to 32 MB and there's no limit on waves, so each is made again, and not kept.
+    to_finish = costs_to_finish(wave, after[at], changeovers)
+    var left = wave.all_batches()
+    while left != 0 {
+      (next, _) = try cheapest_next(costs_into(wave, in_line, changeovers), left, to_finish)
+      order.extend(wave.batches[next].jobs)
+      in_line = wave.batches[next].color
+      left = excluding(left, next)
+    }
+  }
+
+  order
+}
+
+// For each wave, and each batch that it may end with, the least cost of the rest of the shift.
+fn costs_after_waves(waves: [Wave], shift: Shift, changeovers: Changeovers) -> List<List<i128?>> {
+  var after = List<List<i128?>>.filled(waves.size, [])
+  for at in reverse 0..waves.size {
+    after[at] = if at + 1 == waves.size {
+      waves[at].batches.map(last => closing_cost(last.color, shift, changeovers))
+    } else {
+      costs_to_begin(waves[at + 1], waves[at], after[at + 1], changeovers)
+    }
+  }
+
+  after
+}
+
+fn closing_cost(from: Str, shift: Shift, changeovers: Changeovers) -> i128? {
+  if shift.closing is some(to) { changeovers.cost(from, to) } else { 0 }
+}
+
+// The least cost of a wave and all that follows it, from each batch of the wave before.
+fn costs_to_begin(
+  wave: Wave,
+  previous: Wave,
+  after: [i128?],
+  changeovers: Changeovers,
+) -> List<i128?> {
+  to_finish = costs_to_finish(wave, after, changeovers)
+  previous.batches.map(last => {
+    cheapest_next(costs_into(wave, last.color, changeovers), wave.all_batches(), to_finish)?.1
+  })
+}
+
+// A wave's table, by the set of batches that are left, and then by the batch that has just run.
+fn costs_to_finish(wave: Wave, after: [i128?], changeovers: Changeovers) -> List<List<i128?>> {
+  between = wave.batches.map(last => costs_into(wave, last.color, changeovers))
+  var to_finish: List<List<i128?>> = [copy after]
+  for left in 1..wave.all_batches() + 1 {
+    row = between.map(costs => cheapest_next(costs, left, to_finish)?.1)
+    to_finish.push(row)
+  }
+
+  to_finish
+}
+
+// The cost of the changeover from a color to each of a wave's batches.
+fn costs_into(wave: Wave, from: Str, changeovers: Changeovers) -> List<i128?> {
+  wave.batches.map(batch => changeovers.cost(from, batch.color))
+}
+
+// The best of the batches that are left to run next, and the cost of finishing the shift that way.
+fn cheapest_next(costs: [i128?], left: BatchSet, to_finish: [List<i128?>]) -> (Size, i128)? {
+  var best: (Size, i128)? = none
+  for next, cost in costs {
+    if not includes(left, next) { continue }
+    changeover = cost else continue
+    rest = to_finish[excluding(left, next)][next] else continue
+
+    // A tie keeps the earlier batch, whose first job was booked earlier.
+    if best is some((_, least)) and least <= changeover + rest { continue }
+    best = (next, changeover + rest)
+  }
+
+  best
+}
