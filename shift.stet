@@ -19,6 +19,12 @@ pub data PlannedJob { job: Job, changeover: PurgePath }
 // the cost is the sum of all the changeovers.
 pub data ShiftPlan { jobs: List<PlannedJob>, closing: PurgePath?, cost: i128 }
 
+pub data DuplicateJob { name: Text }
+
+DuplicateJob is Shown {
+  fn text(self) -> Text { "the shift has more than one job named \"{@name}\"" }
+}
+
 // The time that it takes to order a wave doubles with each color.
 pub const max_colors_per_wave = 16
 
@@ -39,9 +45,10 @@ pub fn Palette.plan_shift<E>(
   self,
   shift: Shift,
   cost_of: readonly fn(from: Color, to: Color, purge: Purge) -> Cost? fails E,
-) -> ShiftPlan? fails UnknownColor | TooManyColors | E {
+) -> ShiftPlan? fails UnknownColor | DuplicateJob | TooManyColors | E {
   positions = positions_of(@colors)
   check_colors(shift, positions)
+  check_names(shift.jobs)
   waves = waves_of(shift.jobs)
   sheet = PriceSheet { colors: @colors, positions, rows: ask_for_all(@colors, cost_of) }
   changeovers = Changeovers.new(sheet, shift)
@@ -57,6 +64,13 @@ fn check_colors(shift: Shift, positions: Map<Text, Size>) fails UnknownColor {
 
 fn check_color(name: Str, positions: Map<Text, Size>) fails UnknownColor {
   if not positions.has(name) { fail UnknownColor { name } }
+}
+
+fn check_names(jobs: [Job]) fails DuplicateJob {
+  var names = Set<Text>()
+  for job in jobs {
+    if not names.add(job.name) { fail DuplicateJob { name: job.name } }
+  }
 }
 
 // The jobs of one color in one wave, in booked order.

@@ -1,8 +1,8 @@
 // Shifts that are worked out by hand, most of them by the owner.
 
 import purgepath {
-  Color, Cost, Job, Palette, PlannedJob, Purge, PurgePath, Shift, ShiftPlan, TooManyColors,
-  UnknownColor,
+  Color, Cost, DuplicateJob, Job, Palette, PlannedJob, Purge, PurgePath, Shift, ShiftPlan,
+  TooManyColors, UnknownColor,
 }
 
 fn shop() -> Palette {
@@ -196,4 +196,16 @@ test "a wave may have 16 colors, and one with 17 is refused before any price is 
   found = palette.plan_shift(Shift { start: "0", jobs }, (_, _, _) => 1)
   expect found?.jobs.map(planned => planned.job) == [jobs[1], jobs[17]] + jobs[2..17] + [jobs[0]]
   expect found?.cost == 17
+}
+
+test "two jobs with one name are refused, even in different waves" with Prices = RisingPrices {} {
+  again = each(job("A", "gray"), job("A", "red"), job("A", "gray", 2))
+  shift = Shift { start: "white", jobs: [job("A", "gray"), job("a", "gray"), again] }
+  expect plan_live(shop(), shift) fails DuplicateJob { name: "A" }
+  expect Prices.quote never called
+}
+
+test "a refusal's message names the job or the wave" {
+  expect "{DuplicateJob { name: "A" }}" == "the shift has more than one job named \"A\""
+  expect "{TooManyColors { wave: 4 }}" == "wave 4 has more than 16 different colors"
 }
