@@ -6,6 +6,8 @@ set -eu
 
 # write_planner METHOD LOOKUP [USES]: a program that passes a closure's body to one of the methods.
 write_planner() {
+  arguments='"black", "white"'
+  if [ "$1" = plan_shift ]; then arguments='purgepath.Shift { start: "black", jobs: [] }'; fi
   cat >src/main.stet <<END
 import paint/purgepath { Color, Cost, Palette }
 
@@ -28,7 +30,7 @@ PriceList is Prices {
 fn plan(palette: Palette) -> Cost ${3:-} {
   var price: Cost = 1
   price += 1
-  _ = palette.$1("black", "white", (_, _, _) => { $2 }) catch _ { none }
+  _ = palette.$1($arguments, (_, _, _) => { $2 }) catch _ { none }
   price
 }
 
@@ -40,7 +42,7 @@ END
 }
 
 # A lookup may read a table or a variable, but can't change either.
-for method in cheapest_path cheapest_path_for_test_booth; do
+for method in cheapest_path cheapest_path_for_test_booth plan_shift; do
   write_planner $method 'Prices.quote()'
   expect_accepted
   write_planner $method 'Prices.discount()'
@@ -61,6 +63,8 @@ expect_refused missing-uses
 # A production program can ban the test-booth function, and still plan its jobs.
 ban_opt_outs
 write_planner cheapest_path 'price'
+expect_accepted
+write_planner plan_shift 'price'
 expect_accepted
 write_planner cheapest_path_for_test_booth 'price'
 expect_refused over-limits

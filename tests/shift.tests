@@ -4,6 +4,8 @@ import purgepath {
   Color, Cost, DuplicateJob, Job, Palette, PlannedJob, Purge, PurgePath, Shift, ShiftPlan,
   TooManyColors, UnknownColor,
 }
+import sim
+import tasks
 
 fn shop() -> Palette {
   Palette.new([
@@ -208,4 +210,78 @@ test "two jobs with one name are refused, even in different waves" with Prices =
 test "a refusal's message names the job or the wave" {
   expect "{DuplicateJob { name: "A" }}" == "the shift has more than one job named \"A\""
   expect "{TooManyColors { wave: 4 }}" == "wave 4 has more than 16 different colors"
+}
+
+test "a call asks for each price once, and the next one asks afresh" with Prices = RisingPrices {} {
+  expect plan_live(shop(), five_jobs()) == plan(five_jobs())
+  expect Prices.quote.calls.size == Prices.asked.size
+
+  found = plan_live(shop(), five_jobs())
+  expect describe(found) == "B 0, E 0, D 1005, A 1008, C 1005 = 3018"
+  expect Prices.quote.calls.size == 2 * Prices.asked.size
+}
+
+type FailingPrices { answers_left: Size }
+
+FailingPrices is Prices {
+  fn quote(edit self, from: Text, to: Text, purge: Purge) -> Cost? fails Offline {
+    if @answers_left == 0 { fail Offline {} }
+    @answers_left -= 1
+    listed(from, to, purge)
+  }
+}
+
+// There are two purges for each of the 30 pairs, less the 9 partial ones from dark to light.
+test "a lookup that fails ends the call, at whichever price"
+    with Prices = FailingPrices { answers_left: 0 } {
+  answer_count = each(0..51)
+  Prices.answers_left = answer_count
+  expect plan_live(shop(), five_jobs()) fails Offline {}
+  expect Prices.quote.calls.size == answer_count + 1
+}
+
+test "the highest prices add up exactly" {
+  jobs: List<Job> = [job("A", "red"), job("B", "gray"), job("C", "red", 2)]
+  found =
+    shop().plan_shift(Shift { start: "white", jobs, closing: "gold" }, (_, _, _) => Int.max_value())
+  expect found?.jobs.map(planned => planned.job.name) == ["B", "A", "C"]
+  expect found?.cost == 27_670_116_110_564_327_421
+}
+
+// The listed prices, apart from one that changes.
+shared type Market { white_to_gray: Cost }
+
+Market is Prices {
+  fn quote(self, from: Text, to: Text, purge: Purge) -> Cost? fails Offline {
+    if from == "white" and to == "gray" and purge == :partial { return @white_to_gray }
+    listed(from, to, purge)
+  }
+}
+
+// The line goes from white to gray twice, so a plan that mixed the two prices would be seen.
+test "planners that share a changing table each plan at one set of prices"
+    with Prices = Market { white_to_gray: 5 } {
+  jobs: List<Job> = [job("A", "gray"), job("B", "white", 2), job("C", "gray", 3)]
+  sim.set_max_delay(100ms)
+  (_, plans) = simulate(
+    only: [],
+    () => tasks.all(
+      () => {
+        _ = tasks.sleep(20s)
+        Prices.white_to_gray = 7
+      },
+      // A plan takes over 50 s, so all four are under way when the price rises. It's the second
+      // that each asks for.
+      () => tasks.map([0s, 10s, 19s, 19s], delay => {
+        _ = tasks.sleep(delay)
+        shop().plan_shift(Shift { start: "white", jobs }, (from, to, purge) => {
+          _ = tasks.sleep(1s)
+          Prices.quote(from.name, to.name, purge)
+        })
+      }),
+    ),
+  )
+
+  (earlier, later) = ("A 5, B 10, C 5 = 20", "A 7, B 10, C 7 = 24")
+  expect plans.map(describe) == [earlier, earlier, later, later]
 }
