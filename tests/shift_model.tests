@@ -1,0 +1,117 @@
+// Compares plan_shift with a model that tries every order of the jobs. The model gets each
+// changeover from cheapest_path, which model.tests checks, so their ties have to agree too.
+
+import purgepath { Color, Cost, Job, Palette, PlannedJob, Purge, PurgePath, Shift, ShiftPlan }
+import random
+
+type Table = Map<(Text, Text, Purge), Cost>
+
+data Shop { palette: Palette, prices: Table, shift: Shift }
+
+fn Shop.changeover(self, from: Str, to: Str) -> PurgePath? {
+  @palette.cheapest_path(from, to, (a, b, purge) => {
+    is_barred = b.name != to and @shift.reserved.has(b.name)
+    if is_barred { none } else { @prices.get((a.name, b.name, purge)) }
+  })
+}
+
+fn is_same_batch(a: Job, b: Job) -> Bool { a.wave == b.wave and a.color == b.color }
+
+// Whether one of the waiting jobs, which are in booked order, may run after the ones that have.
+fn may_run_next(at: Size, waiting: [Job], done: [Job]) -> Bool {
+  job = waiting[at]
+  if waiting.any(other => other.wave < job.wave) { return false }
+  if waiting[..at].any(other => is_same_batch(other, job)) { return false }
+  last = done.last() else return true
+  is_same_batch(last, job) or not waiting.any(other => is_same_batch(other, last))
+}
+
+// Every order that keeps the rules, by which first job was booked earliest, then which second.
+fn all_orders(waiting: [Job], done: List<Job>) -> List<List<Job>> {
+  if waiting.is_empty() { return [done] }
+  var orders = List<List<Job>>()
+  for at, job in waiting {
+    if may_run_next(at, waiting, done) {
+      orders.append(all_orders(waiting[..at] + waiting[at + 1..], done + [job]))
+    }
+  }
+
+  orders
+}
+
+fn Shop.run(self, order: [Job]) -> ShiftPlan? {
+  var plan = ShiftPlan { jobs: [], closing: none, cost: 0 }
+  for at, job in order {
+    from = if at == 0 { @shift.start } else { order[at - 1].color }
+    plan.jobs.push(PlannedJob { job, changeover: try @changeover(from, job.color) })
+  }
+
+  if @shift.closing is some(to) {
+    plan.closing = try @changeover(order.last()?.color else @shift.start, to)
+  }
+
+  plan.cost = plan.jobs.sum(planned => planned.changeover.cost) + (plan.closing?.cost else 0)
+  plan
+}
+
+fn Shop.expect_agreement(self) {
+  var best: ShiftPlan? = none
+  for order in all_orders(@shift.jobs, []) {
+    plan = @run(order) else continue
+    if best is some(earlier) and earlier.cost <= plan.cost { continue }
+    best = plan
+  }
+
+  expect @palette.plan_shift(@shift, (a, b, purge) => @prices.get((a.name, b.name, purge))) == best
+}
+
+// Low prices make ties and free purges common, and sparse tables make long paths and dead ends.
+fn draw_prices(edit rng: random.Rng, colors: [Color]) -> Table {
+  percent_listed = 25 + rng.below(70)
+  price_limit = [2, 5, 100, Int.max_value()][rng.below(4)]
+  var prices = Table()
+  for from in colors {
+    for to in colors {
+      for purge in Purge.all {
+        if rng.below(100) < percent_listed {
+          prices[(from.name, to.name, purge)] = rng.below(price_limit)
+        }
+      }
+    }
+  }
+
+  prices
+}
+
+fn draw_shift(edit rng: random.Rng, colors: [Color]) -> Shift {
+  wave_count = 1 + rng.below(3)
+  jobs = List.filled_by(rng.below(8), i => Job {
+    name: "job {i}",
+    color: colors[rng.below(colors.size)].name,
+    wave: [7, -2, 3][rng.below(wave_count)],
+  })
+
+  Shift {
+    start: colors[rng.below(colors.size)].name,
+    jobs,
+    closing: colors.get(rng.below(2 * colors.size))?.name,
+    reserved: List.filled_by(rng.below(4), _ => colors[rng.below(colors.size)].name),
+  }
+}
+
+test "a shift gets the plan that trying every order would find" (seed: u32) {
+  var rng = random.new(seed)
+  colors = List.filled_by(1 + rng.below(6), i => Color {
+    name: "color {i}",
+    shade: if rng.below(2) == 0 { :dark } else { :light },
+  })
+
+  prices = draw_prices(edit rng, colors)
+  for _ in 0..10 {
+    Shop {
+      palette: Palette.new(colors),
+      prices,
+      shift: draw_shift(edit rng, colors),
+    }.expect_agreement()
+  }
+}
