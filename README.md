@@ -1,7 +1,7 @@
 # purgepath
 A Stet package that chooses the cheapest way to purge a paint line from one color to the next. It
 goes through flush colors when that costs less, and uses a full purge for every step from a dark
-color to a light one.
+color to a light one. It can also [plan a whole shift](#planning-a-shift) in its cheapest order.
 
 Add it to your project with `stet add DIR paint/purgepath`, where DIR is this folder.
 
@@ -49,9 +49,95 @@ demo/main.stet is a longer program, which reads its prices through a port. Build
 | `Palette.new(colors)` | Makes a palette. It fails with `DuplicateColor` if a name is listed twice. |
 | `palette.cheapest_path(from, to, cost_of)` | Returns the path's `steps` and `cost`, or none if `to` can't be reached. It fails with `UnknownColor` if a name isn't in the palette. |
 | `palette.cheapest_path_for_test_booth(from, to, cost_of)` | The same, but a dark-to-light step may be a partial purge, so **the dark color can show**. |
+| `palette.plan_shift(shift, cost_of)` | Returns the shift's `jobs` in running order, its `closing` changeover and its `cost`, or none if no order can be run. It has no test-booth form. |
 
 The test-booth function is marked as an opt-out. To keep it out of a production program, put
 `nobody may use other opt-outs` in that program's limits, in its package.stet.
+
+## Planning a shift
+Give the color that's now in the line, and the jobs in booked order. Each job has a wave, such as
+the truck that it leaves on. You may also give a `closing` color to leave the line in, and
+`reserved` colors that are too costly or scarce to flush with.
+
+```stet
+import paint/purgepath { Color, Cost, Job, Palette, Purge, PurgePath, Shift }
+
+fn cost_of(from: Color, to: Color, purge: Purge) -> Cost? {
+  match (from.name[..], to.name[..], purge) {
+    ("white", "gray", :partial) => 5
+    ("white", "black", :partial) => 10
+    ("gray", "white", :partial) => 10
+    ("gray", "black", :partial) => 8
+    ("black", "gray", :full) => 40
+    ("black", "white", :full) => 90
+    else => none
+  }
+}
+
+fn print_purges(changeover: PurgePath) {
+  for step in changeover.steps {
+    Console.print("{step.purge.name} purge to {step.to.name}, {step.cost}")
+  }
+}
+
+fn main() {
+  palette = Palette.new([
+    Color { name: "black", shade: :dark },
+    Color { name: "gray", shade: :light },
+    Color { name: "white", shade: :light },
+  ])
+
+  shift = Shift {
+    start: "white",
+    jobs: [
+      Job { name: "roofs", color: "white", wave: 2 },
+      Job { name: "doors", color: "gray", wave: 1 },
+      Job { name: "grilles", color: "black", wave: 1 },
+      Job { name: "hoods", color: "gray", wave: 1 },
+    ],
+    closing: "gray",
+    reserved: ["gray"],
+  }
+
+  plan = palette.plan_shift(shift, cost_of) else {
+    Console.print("no order of these jobs can be run")
+    return
+  }
+
+  for planned in plan.jobs {
+    print_purges(planned.changeover)
+    Console.print("  paint the {planned.job.name}")
+  }
+
+  if plan.closing is some(changeover) { print_purges(changeover) }
+  Console.print("total {plan.cost}")
+}
+```
+
+That prints:
+
+    partial purge to black, 10
+      paint the grilles
+    full purge to gray, 40
+      paint the doors
+      paint the hoods
+    partial purge to white, 10
+      paint the roofs
+    partial purge to gray, 5
+    total 65
+
+Wave 1 would cost only 13 with gray first, but black to white would then cost 90.
+
+- Every job of a lower wave runs before any of a higher one. Waves may be booked in any order.
+- Jobs of one color in one wave run back to back, in booked order.
+- Each changeover is chosen as `cheapest_path` would, except that a reserved color is never a flush.
+  It may still be the starting color, a job's color or the closing color.
+- The plan is the cheapest for the whole shift, closing included. Of orders that cost the same, it's
+  the one whose first job was booked earliest, then whose second was, and so on.
+
+Before it asks for any price, the call fails with `UnknownColor` if a color isn't in the palette,
+`DuplicateJob` if two jobs have one name, or `TooManyColors` if a wave has more than 16 different
+colors. There's no limit on jobs or waves.
 
 ## The lookup
 `cost_of` returns the price of one direct purge, as a whole number from 0 up, in any unit. It may
@@ -63,7 +149,8 @@ or a web service,** even through a port of your own, since Stet doesn't count th
 `readonly`. Load such prices into a Map before the call, and have the lookup read that.
 
 A call asks for each price at most once and keeps none for later, so its answer is right for the
-prices that it was given. With n colors, it makes at most n × (n − 1) lookups.
+prices that it was given. With n colors, a path takes at most n × (n − 1) lookups. A shift reads the
+whole table first, however few jobs it has, which takes up to 2 × n × (n − 1).
 
 ## What's proved
 These are proved of both functions, for any palette and whatever the lookup answers, even if it

@@ -1,16 +1,25 @@
 #!/bin/sh
-# The example in README.md prints what's shown below it, in a program that bans opt-outs.
+# Each example in README.md prints what's shown below it, in a program that bans opt-outs.
 set -eu
 . test/user_project.sh
 ban_opt_outs
 
-awk '/^```/ { inside = ($0 == "```stet"); next } inside' "$package/README.md" >src/main.stet
-awk '
-  /^That prints:$/ { inside = 1; next }
-  /^[^ ]/ { inside = 0 }
-  inside && sub(/^    /, "")
-' "$package/README.md" >"$scratch/shown"
-test -s "$scratch/shown"
+for example in $(seq "$(grep -c '^```stet$' "$package/README.md")"); do
+  # Keep what's between the start of this example and the start of the next.
+  awk -v wanted="$example" '$0 == "```stet" { seen++ } seen == wanted' \
+    "$package/README.md" >"$scratch/section"
 
-stet run src/main.stet >"$scratch/printed"
-diff "$scratch/shown" "$scratch/printed"
+  awk '/^```/ { inside = ($0 == "```stet"); next } inside' "$scratch/section" >src/main.stet
+  awk '
+    /^That prints:$/ { inside = 1; next }
+    /^[^ ]/ { inside = 0 }
+    inside && sub(/^    /, "")
+  ' "$scratch/section" >"$scratch/shown"
+  test -s "$scratch/shown"
+
+  stet run src/main.stet >"$scratch/printed"
+  diff "$scratch/shown" "$scratch/printed"
+done
+
+# One example is of a path, and one is of a shift.
+test "$example" -eq 2
