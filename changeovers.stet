@@ -7,10 +7,20 @@ type Quote { full: Cost?, partial: Cost? }
 // The lookup's answers. It can't keep them itself, since it's readonly, so they're all asked for
 // before the first search. There's a row for each color, with a quote for each color.
 type PriceSheet { colors: List<Color>, positions: Map<Text, Size>, rows: List<List<Quote>> }
+  claim has_distinct_names(@colors) and is_index(@positions, @colors)
+  claim @rows.size == @colors.size and every row in @rows { row.size == @colors.size }
 
 fn positions_of(colors: [Color]) -> Map<Text, Size> {
+  proved require has_distinct_names(colors)
+  claim is_index(result, colors)
+
   var positions = Map<Text, Size>()
-  for at, color in colors { positions[color.name] = at }
+  for at, color in colors {
+    invariant is_index(positions, colors[..at])
+
+    positions[color.name] = at
+  }
+
   positions
 }
 
@@ -18,6 +28,10 @@ fn ask_for_all<E>(
   colors: [Color],
   cost_of: readonly fn(Color, Color, Purge) -> Cost? fails E,
 ) -> List<List<Quote>> fails E {
+  claim if succeeds {
+    result.size == colors.size and every row in result { row.size == colors.size }
+  }
+
   var rows = List<List<Quote>>()
   for from in colors {
     var row = List<Quote>()
@@ -49,24 +63,36 @@ fn PriceSheet.price(self, from: Color, to: Color, purge: Purge) -> Cost? {
 }
 
 // No purge leaves a reserved color, unless the changeover starts there, so it can't be a flush.
+fn may_leave(color: Color, start: Str, reserved: Set<Text>) -> Bool {
+  color.name == start or not reserved.has(color.name)
+}
+
 fn PriceSheet.labels_from(self, start: Str, reserved: Set<Text>) -> List<Label?> {
+  claim are_labels_from(start, result, self, reserved)
+
   label_colors(@colors, @positions[start], none, :production, (from, to, purge) => {
-    if reserved.has(from.name) and from.name != start { none } else { @price(from, to, purge) }
+    if may_leave(from, start, reserved) { @price(from, to, purge) } else { none }
   })
 }
 
 // There's one search from the starting color, and one from each job's color.
-type Changeovers { sheet: PriceSheet, labels: Map<Text, List<Label?>> }
+type Changeovers { sheet: PriceSheet, reserved: Set<Text>, labels: Map<Text, List<Label?>> }
+  claim every start, found in @labels { are_labels_from(start, found, @sheet, @reserved) }
 
 fn Changeovers.new(take sheet: PriceSheet, shift: Shift) -> Changeovers {
+  claim identical(result.sheet, old sheet) and is_for(result, shift)
+
   reserved = Set.of(shift.reserved)
   var labels = Map<Text, List<Label?>>()
   labels[shift.start] = sheet.labels_from(shift.start, reserved)
-  for job in shift.jobs {
+  for at, job in shift.jobs {
+    invariant every start, found in labels { are_labels_from(start, found, sheet, reserved) }
+    invariant labels.has(shift.start) and every done in shift.jobs[..at] { labels.has(done.color) }
+
     if not labels.has(job.color) { labels[job.color] = sheet.labels_from(job.color, reserved) }
   }
 
-  Changeovers { sheet, labels }
+  Changeovers { sheet, reserved, labels }
 }
 
 fn Changeovers.cost(self, from: Str, to: Str) -> i128? {
@@ -74,5 +100,18 @@ fn Changeovers.cost(self, from: Str, to: Str) -> i128? {
 }
 
 fn Changeovers.path(self, from: Str, to: Str) -> PurgePath? {
+  claim if result is some(path) {
+    leads(path.steps, @sheet.colors, from, to)
+      and never_returns(path.steps)
+      and purges_dark_to_light_fully(path.steps)
+      and path.cost == total_cost(path.steps)
+  }
+
+  claim if result is some(path) {
+    every step in path.steps { may_leave(step.from, from, @reserved) }
+  }
+
+  claim if result is some(path) { is_on_sheet(path.steps, @sheet) }
+
   path_between(@sheet.positions[from], @sheet.positions[to], @sheet.colors, @labels[from])
 }

@@ -3,8 +3,8 @@
 // The package's users can't call them.
 
 import ./purgepath {
-  Color, Cost, Palette, Purge, PurgePath, Step, UnknownColor, leads, never_returns,
-  purges_dark_to_light_fully, total_cost,
+  Color, Cost, Palette, Purge, PurgePath, Shift, ShiftPlan, Step, UnknownColor, leads,
+  never_returns, purges_dark_to_light_fully, total_cost,
 }
 
 pub type Table = Map<(Color, Color, Purge), Cost>
@@ -123,6 +123,12 @@ pub fn plan_slow_sample(palette: Palette, from: Str, to: Str) -> PurgePath? {
   claim before wait_for_quote { wait_for_quote never failed }
 
   palette.cheapest_path_for_test_booth(from, to, wait_for_quote)
+}
+
+pub fn plan_shift(palette: Palette, shift: Shift, prices: Table) -> ShiftPlan? {
+  claim if succeeds and result is some(plan) { plan.cost == purgepath.total_of(plan) }
+
+  palette.plan_shift(shift, (a, b, purge) => prices.get((a, b, purge)))
 }
 
 spec fn is_well_formed(path: PurgePath, palette: Palette, from: Str, to: Str) -> Bool {

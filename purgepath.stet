@@ -2,7 +2,7 @@
 
 pub module
 
-part search, shift, changeovers, order, proofs/search
+part search, shift, changeovers, order, proofs/search, proofs/changeovers
 
 pub type Shade = dark | light
 

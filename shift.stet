@@ -46,6 +46,9 @@ pub fn Palette.plan_shift<E>(
   shift: Shift,
   cost_of: readonly fn(from: Color, to: Color, purge: Purge) -> Cost? fails E,
 ) -> ShiftPlan? fails UnknownColor | DuplicateJob | TooManyColors | E {
+  claim if succeeds and result is some(plan) { can_be_run(plan, shift, @colors) }
+  claim if succeeds and result is some(plan) { plan.cost == total_of(plan) }
+
   positions = positions_of(@colors)
   check_colors(shift, positions)
   check_names(shift.jobs)
@@ -95,8 +98,29 @@ fn Wave.new(number: Int, jobs: [Job]) -> Wave fails TooManyColors {
 
 // Returns none if one of the changeovers can't be made.
 fn plan_in_order(order: [Job], shift: Shift, changeovers: Changeovers) -> ShiftPlan? {
+  proved require is_for(changeovers, shift)
+  claim if result is some(plan) { running_order(plan) == order and plan.cost == total_of(plan) }
+  claim if result is some(plan) { can_be_run(plan, shift, changeovers.sheet.colors) }
+  claim if result is some(plan) {
+    every_changeover(plan, steps => is_on_sheet(steps, changeovers.sheet))
+  }
+
   var jobs = List<PlannedJob>(), cost: i128 = 0, in_line: Str = shift.start
-  for job in order {
+  for at, job in order {
+    invariant jobs.size == at and in_line == color_before(at, jobs, shift)
+    invariant cost == jobs.sum(planned => total_cost(planned.changeover.steps))
+    invariant every i, planned in jobs {
+      planned.job == order[i]
+        and is_changeover(
+          planned.changeover,
+          color_before(i, jobs, shift),
+          planned.job.color,
+          shift,
+          changeovers.sheet.colors,
+        )
+        and is_on_sheet(planned.changeover.steps, changeovers.sheet)
+    }
+
     changeover = try changeovers.path(in_line, job.color)
     cost += changeover.cost
     jobs.push(PlannedJob { job, changeover })
@@ -106,4 +130,50 @@ fn plan_in_order(order: [Job], shift: Shift, changeovers: Changeovers) -> ShiftP
   last_color = shift.closing else return ShiftPlan { jobs, closing: none, cost }
   closing = try changeovers.path(in_line, last_color)
   ShiftPlan { jobs, cost: cost + closing.cost, closing }
+}
+
+// The claims above are written in these terms.
+
+pub spec fn running_order(plan: ShiftPlan) -> [Job] { plan.jobs.map(planned => planned.job) }
+
+// Each changeover leads from the color that's in the line to the one that's needed next.
+pub spec fn can_be_run(plan: ShiftPlan, shift: Shift, colors: [Color]) -> Bool {
+  (every at, planned in plan.jobs {
+    is_changeover(
+      planned.changeover,
+      color_before(at, plan.jobs, shift),
+      planned.job.color,
+      shift,
+      colors,
+    )
+  })
+    and match (plan.closing, shift.closing) {
+      (some(path), some(to)) =>
+        is_changeover(path, color_before(plan.jobs.size, plan.jobs, shift), to, shift, colors)
+      (none, none) => true
+      else => false
+    }
+}
+
+spec fn color_before(at: Int, jobs: [PlannedJob], shift: Shift) -> Str {
+  if 0 < at <= jobs.size { jobs[at - 1].job.color } else { shift.start }
+}
+
+// It keeps the rules of a single path, and none of its flush colors is reserved.
+spec fn is_changeover(path: PurgePath, from: Str, to: Str, shift: Shift, colors: [Color]) -> Bool {
+  leads(path.steps, colors, from, to)
+    and never_returns(path.steps)
+    and purges_dark_to_light_fully(path.steps)
+    and path.cost == total_cost(path.steps)
+    and every at in 1..path.steps.size { not shift.reserved.has(path.steps[at].from.name) }
+}
+
+pub spec fn total_of(plan: ShiftPlan) -> Int {
+  plan.jobs.sum(planned => total_cost(planned.changeover.steps))
+    + if plan.closing is some(path) { total_cost(path.steps) } else { 0 }
+}
+
+pub spec fn every_changeover(plan: ShiftPlan, holds: fn([Step]) -> Bool) -> Bool {
+  (every planned in plan.jobs { holds(planned.changeover.steps) })
+    and if plan.closing is some(path) { holds(path.steps) }
 }
