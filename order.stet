@@ -6,27 +6,57 @@ part of purgepath
 
 // Some of a wave's batches, with a bit for each position.
 type BatchSet = Int where 0 <= it < 1 << max_colors_per_wave
+type BatchPosition = Int where 0 <= it < max_colors_per_wave
 
-fn Wave.all_batches(self) -> BatchSet { (1 << @batches.size) - 1 }
-fn includes(set: BatchSet, at: Size) -> Bool { (set >> at) & 1 == 1 }
-fn excluding(set: BatchSet, at: Size) -> BatchSet { set & ~(1 << at) }
+fn includes(set: BatchSet, at: BatchPosition) -> Bool { (set >> at) & 1 == 1 }
+
+fn excluding(set: BatchSet, at: BatchPosition) -> BatchSet {
+  claim every other in 0..max_colors_per_wave {
+    includes(result, other) == (includes(set, other) and other != at)
+  }
+
+  claim if includes(set, at) { result < set }
+
+  set & ~(1 << at)
+}
+
+fn Wave.all_batches(self) -> BatchSet {
+  claim every at in 0..max_colors_per_wave { includes(result, at) == (at < @batches.size) }
+
+  (1 << @batches.size) - 1
+}
 
 // If there are no jobs, it's left to the caller to find out whether the line can be closed.
 fn cheapest_order(waves: [Wave], shift: Shift, changeovers: Changeovers) -> List<Job>? {
+  proved require are_waves_of(waves, shift.jobs)
+  claim if result is some(order) { is_allowed_order(order, shift.jobs) }
+
   after = costs_after_waves(waves, shift, changeovers)
   var order = List<Job>(), in_line: Str = shift.start
   for at, wave in waves {
+    invariant is_partial_order(order, shift.jobs)
+    invariant has_run_waves(order, waves, at)
+
     // A table takes up to 32 MB and there's no limit on waves, so each is made again, and not kept.
     to_finish = costs_to_finish(wave, after[at], changeovers)
     var left = wave.all_batches()
+    proof begins_a_wave(order, waves, at, shift.jobs)
     while left != 0 {
+      invariant is_partial_order(order, shift.jobs)
+      invariant is_running_wave(order, waves, at, left)
+      decreases left
+
       (next, _) = try cheapest_next(costs_into(wave, in_line, changeovers), left, to_finish)
+      proof runs_a_batch(order, waves, at, left, next, shift.jobs)
       order.extend(wave.batches[next].jobs)
       in_line = wave.batches[next].color
       left = excluding(left, next)
     }
+
+    proof ends_a_wave(order, waves, at, shift.jobs)
   }
 
+  proof ends_the_shift(order, waves, shift.jobs)
   order
 }
 
@@ -79,8 +109,14 @@ fn costs_into(wave: Wave, from: Str, changeovers: Changeovers) -> List<i128?> {
 }
 
 // The best of the batches that are left to run next, and the cost of finishing the shift that way.
-fn cheapest_next(costs: [i128?], left: BatchSet, to_finish: [List<i128?>]) -> (Size, i128)? {
-  var best: (Size, i128)? = none
+fn cheapest_next(
+  costs: [i128?],
+  left: BatchSet,
+  to_finish: [List<i128?>],
+) -> (BatchPosition, i128)? {
+  claim if result is some((next, _)) { next < costs.size and includes(left, next) }
+
+  var best: (BatchPosition, i128)? = none
   for next, cost in costs {
     if not includes(left, next) { continue }
     changeover = cost else continue

@@ -2,7 +2,7 @@
 
 pub module
 
-part search, shift, changeovers, order, proofs/search, proofs/changeovers
+part search, shift, changeovers, order, proofs/search, proofs/changeovers, proofs/batches
 
 pub type Shade = dark | light
 

@@ -46,6 +46,7 @@ pub fn Palette.plan_shift<E>(
   shift: Shift,
   cost_of: readonly fn(from: Color, to: Color, purge: Purge) -> Cost? fails E,
 ) -> ShiftPlan? fails UnknownColor | DuplicateJob | TooManyColors | E {
+  claim if succeeds and result is some(plan) { is_allowed_order(running_order(plan), shift.jobs) }
   claim if succeeds and result is some(plan) { can_be_run(plan, shift, @colors) }
   claim if succeeds and result is some(plan) { plan.cost == total_of(plan) }
 
@@ -84,13 +85,31 @@ type Wave { number: Int, batches: List<Batch> } where batches.size <= max_colors
 
 // Returns the waves from the lowest to the highest.
 fn waves_of(jobs: [Job]) -> List<Wave> fails TooManyColors {
+  claim if succeeds { are_waves_of(result, jobs) }
+
   var waves = List<Wave>()
-  for number, members in jobs.group_by(job => job.wave) { waves.push(Wave.new(number, members)) }
+  by_wave = jobs.group_by(job => job.wave)
+  for number, members in by_wave {
+    invariant every wave in waves { is_wave_of(wave, jobs) and not _rest.has(wave.number) }
+    invariant waves.all_distinct(wave => wave.number)
+    invariant every job in jobs {
+      _rest.has(job.wave) or any wave in waves { wave.number == job.wave }
+    }
+
+    wave = Wave.new(number, members)
+    proof splits_into_batches(wave, jobs)
+    waves.push(wave)
+  }
+
   waves.sort_by(wave => wave.number)
   waves
 }
 
 fn Wave.new(number: Int, jobs: [Job]) -> Wave fails TooManyColors {
+  claim if succeeds {
+    result.number == number and are_batches_of(result.batches, jobs)
+  }
+
   by_color = jobs.group_by(job => job.color)
   if by_color.size > max_colors_per_wave { fail TooManyColors { wave: number } }
   Wave { number, batches: by_color.map((color, members) => Batch { color, jobs: members }) }
@@ -135,6 +154,37 @@ fn plan_in_order(order: [Job], shift: Shift, changeovers: Changeovers) -> ShiftP
 // The claims above are written in these terms.
 
 pub spec fn running_order(plan: ShiftPlan) -> [Job] { plan.jobs.map(planned => planned.job) }
+
+// Each job runs once, in wave order, and those of one color in one wave run together, as booked.
+pub spec fn is_allowed_order(order: [Job], booked: [Job]) -> Bool {
+  is_permutation(order, booked)
+    and is_in_wave_order(order)
+    and keeps_batches_together(order)
+    and every job in booked {
+      batch_in(order, job.wave, job.color) == batch_in(booked, job.wave, job.color)
+    }
+}
+
+spec fn is_in_wave_order(order: [Job]) -> Bool {
+  every i in 0..order.size {
+    every j in 0..i { order[j].wave <= order[i].wave }
+  }
+}
+
+// If a job's batch has begun, the job just before it is of that batch.
+spec fn keeps_batches_together(order: [Job]) -> Bool {
+  every i in 0..order.size {
+    every j in 0..i {
+      if is_same_batch(order[j], order[i]) { is_same_batch(order[i - 1], order[i]) }
+    }
+  }
+}
+
+spec fn is_same_batch(a: Job, b: Job) -> Bool { a.wave == b.wave and a.color == b.color }
+
+spec fn batch_in(jobs: [Job], wave: Int, color: Str) -> [Job] {
+  jobs.filter(job => job.wave == wave and job.color == color)
+}
 
 // Each changeover leads from the color that's in the line to the one that's needed next.
 pub spec fn can_be_run(plan: ShiftPlan, shift: Shift, colors: [Color]) -> Bool {
