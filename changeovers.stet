@@ -96,10 +96,13 @@ fn Changeovers.new(take sheet: PriceSheet, shift: Shift) -> Changeovers {
 }
 
 fn Changeovers.cost(self, from: Str, to: Str) -> i128? {
+  claim result == changeover_cost(from, to, self)
+
   @labels[from][@sheet.positions[to]]?.total
 }
 
 fn Changeovers.path(self, from: Str, to: Str) -> PurgePath? {
+  claim result?.cost == changeover_cost(from, to, self)
   claim if result is some(path) {
     leads(path.steps, @sheet.colors, from, to)
       and never_returns(path.steps)

@@ -2,7 +2,14 @@
 
 pub module
 
-part search, shift, changeovers, order, proofs/search, proofs/changeovers, proofs/batches
+part search
+part shift
+part changeovers
+part order
+part proofs/search
+part proofs/changeovers
+part proofs/batches
+part proofs/order
 
 pub type Shade = dark | light
 

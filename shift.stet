@@ -118,6 +118,7 @@ fn Wave.new(number: Int, jobs: [Job]) -> Wave fails TooManyColors {
 // Returns none if one of the changeovers can't be made.
 fn plan_in_order(order: [Job], shift: Shift, changeovers: Changeovers) -> ShiftPlan? {
   proved require is_for(changeovers, shift)
+  claim result?.cost == cost_of_order(order, shift, changeovers)
   claim if result is some(plan) { running_order(plan) == order and plan.cost == total_of(plan) }
   claim if result is some(plan) { can_be_run(plan, shift, changeovers.sheet.colors) }
   claim if result is some(plan) {
@@ -127,6 +128,7 @@ fn plan_in_order(order: [Job], shift: Shift, changeovers: Changeovers) -> ShiftP
   var jobs = List<PlannedJob>(), cost: i128 = 0, in_line: Str = shift.start
   for at, job in order {
     invariant jobs.size == at and in_line == color_before(at, jobs, shift)
+    invariant cost == cost_of_jobs(order[..at], shift, changeovers)
     invariant cost == jobs.sum(planned => total_cost(planned.changeover.steps))
     invariant every i, planned in jobs {
       planned.job == order[i]
@@ -140,6 +142,7 @@ fn plan_in_order(order: [Job], shift: Shift, changeovers: Changeovers) -> ShiftP
         and is_on_sheet(planned.changeover.steps, changeovers.sheet)
     }
 
+    proof is_stuck_for_good(order, at + 1, shift, changeovers)
     changeover = try changeovers.path(in_line, job.color)
     cost += changeover.cost
     jobs.push(PlannedJob { job, changeover })

@@ -19,7 +19,8 @@ spec fn are_batches_of(batches: [Batch], jobs: [Job]) -> Bool {
 }
 
 spec fn is_wave_of(wave: Wave, booked: [Job]) -> Bool {
-  has_distinct_colors(wave.batches)
+  wave.batches.size > 0
+    and has_distinct_colors(wave.batches)
     and (every batch in wave.batches {
       batch.jobs.size > 0 and batch.jobs == batch_in(booked, wave.number, batch.color)
     })
@@ -32,6 +33,7 @@ spec fn is_wave_of(wave: Wave, booked: [Job]) -> Bool {
 
 proof fn splits_into_batches(wave: Wave, booked: [Job]) {
   require are_batches_of(wave.batches, booked.filter(job => job.wave == wave.number))
+  require any job in booked { job.wave == wave.number }
   claim is_wave_of(wave, booked)
 
   prove every batch in wave.batches {

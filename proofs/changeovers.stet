@@ -55,3 +55,9 @@ spec fn is_for(changeovers: Changeovers, shift: Shift) -> Bool {
     and changeovers.labels.has(shift.start)
     and every job in shift.jobs { changeovers.labels.has(job.color) }
 }
+
+spec fn changeover_cost(from: Str, to: Str, changeovers: Changeovers) -> Int? {
+  labels = try changeovers.labels.get(from)
+  label = try (try labels.get(try changeovers.sheet.positions.get(to)))
+  Int(label.total)
+}
