@@ -28,14 +28,35 @@ fn ask_for_all<E>(
   colors: [Color],
   cost_of: readonly fn(Color, Color, Purge) -> Cost? fails E,
 ) -> List<List<Quote>> fails E {
+  proved require has_distinct_names(colors)
+  claim if succeeds { are_rows_of(result, colors, cost_of) }
+  claim if succeeds { are_rows_as_quoted(result, colors) }
+  claim before ask_for_shift(a, b, purge) { a != b and ask_for_shift(a, b, purge) never called }
+  claim ask_for_shift.calls.size <= 2 * colors.size * (colors.size - 1)
   claim if succeeds {
     result.size == colors.size and every row in result { row.size == colors.size }
   }
 
   var rows = List<List<Quote>>()
-  for from in colors {
+  for i, from in colors {
+    invariant rows.size == i and every row in rows { row.size == colors.size }
+    invariant are_rows_of(rows, colors, cost_of)
+    invariant are_rows_as_quoted(rows, colors)
+    invariant every k in i..colors.size { ask_for_shift(colors[k]) never called }
+    invariant ask_for_shift.calls.size <= 2 * i * (colors.size - 1)
+
     var row = List<Quote>()
-    for to in colors { row.push(quote_for(from, to, cost_of)) }
+    for j, to in colors {
+      invariant row.size == j and is_row_of(row, from, colors, cost_of)
+      invariant are_rows_as_quoted(rows, colors) and is_row_as_quoted(row, from, colors)
+      invariant every k in i + 1..colors.size { ask_for_shift(colors[k]) never called }
+      invariant every k in j..colors.size { ask_for_shift(from, colors[k]) never called }
+      invariant ask_for_shift.calls.size
+        <= 2 * i * (colors.size - 1) + 2 * if j > i { j - 1 } else { j }
+
+      row.push(quote_for(from, to, cost_of))
+    }
+
     rows.push(row)
   }
 
@@ -49,9 +70,20 @@ fn quote_for<E>(
   cost_of: readonly fn(Color, Color, Purge) -> Cost? fails E,
 ) -> Quote fails E {
   if from == to { return Quote { full: none, partial: none } }
-  full = cost_of(from, to, :full)
+  full = ask_for_shift(from, to, :full, cost_of)
   if not may_skip_full_purge(:production, from, to) { return Quote { full, partial: none } }
-  Quote { full, partial: cost_of(from, to, :partial) }
+  Quote { full, partial: ask_for_shift(from, to, :partial, cost_of) }
+}
+
+// Every lookup for a shift goes through here, so that claims can name it. It isn't `ask`, since the
+// searches call that to read the sheet.
+fn ask_for_shift<E>(
+  from: Color,
+  to: Color,
+  purge: Purge,
+  cost_of: readonly fn(Color, Color, Purge) -> Cost? fails E,
+) -> Cost? fails E {
+  cost_of(from, to, purge)
 }
 
 fn PriceSheet.price(self, from: Color, to: Color, purge: Purge) -> Cost? {

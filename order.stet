@@ -31,7 +31,7 @@ fn cheapest_order(waves: [Wave], shift: Shift, changeovers: Changeovers) -> List
   proved require are_waves_of(waves, shift.jobs), is_for(changeovers, shift)
   claim if result is some(order) { is_allowed_order(order, shift.jobs) }
   claim every other: ShiftPlan {
-    if is_rival_plan(other, shift, changeovers) {
+    if is_rival_plan(other, shift, changeovers.sheet) {
       result is some(order)
         and is_at_most(cost_of_order(order, shift, changeovers), total_of(other))
     }

@@ -3,8 +3,8 @@
 // The package's users can't call them.
 
 import ./purgepath {
-  Color, Cost, Palette, Purge, PurgePath, Shift, ShiftPlan, Step, UnknownColor, leads,
-  never_returns, purges_dark_to_light_fully, total_cost,
+  Color, Cost, Palette, Purge, PurgePath, Shift, ShiftPlan, Step, UnknownColor, every_changeover,
+  leads, never_returns, purges_dark_to_light_fully, total_cost,
 }
 
 pub type Table = Map<(Color, Color, Purge), Cost>
@@ -126,9 +126,48 @@ pub fn plan_slow_sample(palette: Palette, from: Str, to: Str) -> PurgePath? {
 }
 
 pub fn plan_shift(palette: Palette, shift: Shift, prices: Table) -> ShiftPlan? {
-  claim if succeeds and result is some(plan) { plan.cost == purgepath.total_of(plan) }
+  claim terminates
+  claim if succeeds and result is some(plan) { is_safe(plan, shift) }
 
   palette.plan_shift(shift, (a, b, purge) => prices.get((a, b, purge)))
+}
+
+pub fn plan_live_shift(palette: Palette, shift: Shift) -> ShiftPlan? {
+  claim terminates
+  claim if succeeds and result is some(plan) { is_safe(plan, shift) }
+  claim LivePrices.quote.calls.size == purgepath.ask_for_shift.calls.size
+  claim before LivePrices.quote { LivePrices.quote never failed }
+
+  palette.plan_shift(shift, LivePrices.quote)
+}
+
+pub fn plan_slow_shift(palette: Palette, shift: Shift) -> ShiftPlan? {
+  claim if succeeds and result is some(plan) { is_safe(plan, shift) }
+  claim SlowPrices.quote.calls.size == purgepath.ask_for_shift.calls.size
+  claim before wait_for_quote { wait_for_quote never failed }
+
+  palette.plan_shift(shift, wait_for_quote)
+}
+
+// The harms of a shift: a job that's lost, one that's painted with the wrong color in the line, a
+// dark trace in a light color, and a reserved color that's loaded only to be flushed out.
+spec fn is_safe(plan: ShiftPlan, shift: Shift) -> Bool {
+  (every job in shift.jobs {
+    any planned in plan.jobs { planned.job == job }
+  })
+    and (every planned in plan.jobs {
+      if planned.changeover.steps.last() is some(step) { step.to.name == planned.job.color }
+    })
+    and every_changeover(
+      plan,
+      steps => leaves_no_dark_trace(steps) and wastes_none_of(shift.reserved, steps),
+    )
+}
+
+spec fn wastes_none_of(reserved: [Text], steps: [Step]) -> Bool {
+  every at, step in steps {
+    if reserved.has(step.to.name) { at == steps.size - 1 }
+  }
 }
 
 spec fn is_well_formed(path: PurgePath, palette: Palette, from: Str, to: Str) -> Bool {

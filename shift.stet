@@ -46,15 +46,72 @@ pub fn Palette.plan_shift<E>(
   shift: Shift,
   cost_of: readonly fn(from: Color, to: Color, purge: Purge) -> Cost? fails E,
 ) -> ShiftPlan? fails UnknownColor | DuplicateJob | TooManyColors | E {
-  claim if succeeds and result is some(plan) { is_allowed_order(running_order(plan), shift.jobs) }
-  claim if succeeds and result is some(plan) { can_be_run(plan, shift, @colors) }
+  claim if succeeds and result is some(plan) { keeps_the_rules(plan, shift, @colors) }
   claim if succeeds and result is some(plan) { plan.cost == total_of(plan) }
+  claim if succeeds and result is some(plan) {
+    every_changeover(plan, steps => is_priced(steps, cost_of))
+  }
+
+  claim every other: ShiftPlan {
+    if keeps_the_rules(other, shift, @colors)
+        and every_changeover(other, steps => is_priced(steps, cost_of)) {
+      if succeeds { result is some(plan) and plan.cost <= total_of(other) }
+    }
+  }
+
+  // The same two rules for a table that's changing, in terms of the answers that it gave.
+  claim if succeeds and result is some(plan) { is_plan_as_quoted(plan) }
+  claim every prices: Table {
+    every other: ShiftPlan {
+      if succeeds
+          and fits_the_shift_answers(prices)
+          and keeps_the_rules(other, shift, @colors)
+          and every_changeover(other, steps => is_listed(steps, prices)) {
+        result is some(plan) and plan.cost <= total_of(other)
+      }
+    }
+  }
+
+  claim before ask_for_shift(a, b, purge) { a != b and ask_for_shift(a, b, purge) never called }
+  claim ask_for_shift.calls.size <= 2 * @colors.size * (@colors.size - 1)
 
   positions = positions_of(@colors)
   check_colors(shift, positions)
   check_names(shift.jobs)
   waves = waves_of(shift.jobs)
   sheet = PriceSheet { colors: @colors, positions, rows: ask_for_all(@colors, cost_of) }
+  proof prices_plans_alike(sheet, shift, cost_of)
+  prove every prices: Table {
+    if fits_the_shift_answers(prices) {
+      prices_alike(sheet, shift, (a, b, purge) => prices.get((a, b, purge)))
+    }
+  } by {
+    prices_plans_alike(sheet, shift, (a, b, purge) => prices.get((a, b, purge)))
+  }
+
+  prove every step: Step {
+    if sheet.price(step.from, step.to, step.purge) == step.cost
+        and @colors.has(step.from)
+        and @colors.has(step.to) {
+      was_answered(step.from, step.to, step.purge, step.cost)
+    }
+  }
+
+  cheapest_plan(waves, shift, sheet)
+}
+
+fn cheapest_plan(waves: [Wave], shift: Shift, take sheet: PriceSheet) -> ShiftPlan? {
+  proved require are_waves_of(waves, shift.jobs)
+  claim if result is some(plan) {
+    is_rival_plan(plan, shift, old sheet) and plan.cost == total_of(plan)
+  }
+
+  claim every other: ShiftPlan {
+    if is_rival_plan(other, shift, old sheet) {
+      result is some(plan) and plan.cost <= total_of(other)
+    }
+  }
+
   changeovers = Changeovers.new(sheet, shift)
   plan_in_order(try cheapest_order(waves, shift, changeovers), shift, changeovers)
 }
@@ -156,10 +213,14 @@ fn plan_in_order(order: [Job], shift: Shift, changeovers: Changeovers) -> ShiftP
 
 // The claims above are written in these terms.
 
+pub spec fn keeps_the_rules(plan: ShiftPlan, shift: Shift, colors: [Color]) -> Bool {
+  is_allowed_order(running_order(plan), shift.jobs) and can_be_run(plan, shift, colors)
+}
+
 pub spec fn running_order(plan: ShiftPlan) -> [Job] { plan.jobs.map(planned => planned.job) }
 
 // Each job runs once, in wave order, and those of one color in one wave run together, as booked.
-pub spec fn is_allowed_order(order: [Job], booked: [Job]) -> Bool {
+spec fn is_allowed_order(order: [Job], booked: [Job]) -> Bool {
   is_permutation(order, booked)
     and is_in_wave_order(order)
     and keeps_batches_together(order)
@@ -190,7 +251,7 @@ spec fn batch_in(jobs: [Job], wave: Int, color: Str) -> [Job] {
 }
 
 // Each changeover leads from the color that's in the line to the one that's needed next.
-pub spec fn can_be_run(plan: ShiftPlan, shift: Shift, colors: [Color]) -> Bool {
+spec fn can_be_run(plan: ShiftPlan, shift: Shift, colors: [Color]) -> Bool {
   (every at, planned in plan.jobs {
     is_changeover(
       planned.changeover,
@@ -229,4 +290,25 @@ pub spec fn total_of(plan: ShiftPlan) -> Int {
 pub spec fn every_changeover(plan: ShiftPlan, holds: fn([Step]) -> Bool) -> Bool {
   (every planned in plan.jobs { holds(planned.changeover.steps) })
     and if plan.closing is some(path) { holds(path.steps) }
+}
+
+// The lookup gave each step's price during this call.
+spec fn is_plan_as_quoted(plan: ShiftPlan) -> Bool {
+  (every planned in plan.jobs { were_answered(planned.changeover.steps) })
+    and if plan.closing is some(path) { were_answered(path.steps) }
+}
+
+spec fn were_answered(steps: [Step]) -> Bool {
+  every step in steps { was_answered(step.from, step.to, step.purge, step.cost) }
+}
+
+spec fn was_answered(from: Color, to: Color, purge: Purge, price: Cost?) -> Bool {
+  any ask_for_shift(a, b, kind) returned answer {
+    a == from and b == to and kind == purge and answer == price
+  }
+}
+
+// There's always such a table, since no price is asked for twice.
+spec fn fits_the_shift_answers(prices: Table) -> Bool {
+  every ask_for_shift(from, to, purge) returned answer { prices.get((from, to, purge)) == answer }
 }

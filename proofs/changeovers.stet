@@ -61,3 +61,128 @@ spec fn changeover_cost(from: Str, to: Str, changeovers: Changeovers) -> Int? {
   label = try (try labels.get(try changeovers.sheet.positions.get(to)))
   Int(label.total)
 }
+
+// The sheet has the lookup's prices, for each purge that a path could use.
+
+spec fn is_usable(from: Color, to: Color, purge: Purge) -> Bool {
+  from != to and (purge == :full or may_skip_full_purge(:production, from, to))
+}
+
+spec fn is_row_of(
+  row: [Quote],
+  from: Color,
+  colors: [Color],
+  cost_of: fn(Color, Color, Purge) -> Cost?,
+) -> Bool {
+  row.size <= colors.size and every at, quote in row {
+    quote.full
+        == (if is_usable(from, colors[at], :full) {
+          cost_of(from, colors[at], :full)
+        } else {
+          none
+        })
+      and quote.partial
+        == (if is_usable(from, colors[at], :partial) {
+          cost_of(from, colors[at], :partial)
+        } else {
+          none
+        })
+  }
+}
+
+spec fn are_rows_of(
+  rows: [List<Quote>],
+  colors: [Color],
+  cost_of: fn(Color, Color, Purge) -> Cost?,
+) -> Bool {
+  rows.size <= colors.size and every at, row in rows { is_row_of(row, colors[at], colors, cost_of) }
+}
+
+// The same of a live lookup, in terms of the answers that it gave.
+
+spec fn is_answer(price: Cost?, from: Color, to: Color, purge: Purge) -> Bool {
+  if is_usable(from, to, purge) { was_answered(from, to, purge, price) } else { price is none }
+}
+
+spec fn is_row_as_quoted(row: [Quote], from: Color, colors: [Color]) -> Bool {
+  row.size <= colors.size and every at, quote in row {
+    is_answer(quote.full, from, colors[at], :full)
+      and is_answer(quote.partial, from, colors[at], :partial)
+  }
+}
+
+spec fn are_rows_as_quoted(rows: [List<Quote>], colors: [Color]) -> Bool {
+  rows.size <= colors.size and every at, row in rows { is_row_as_quoted(row, colors[at], colors) }
+}
+
+spec fn prices_alike(
+  sheet: PriceSheet,
+  shift: Shift,
+  cost_of: fn(Color, Color, Purge) -> Cost?,
+) -> Bool {
+  every plan: ShiftPlan {
+    if can_be_run(plan, shift, sheet.colors) {
+      every_changeover(plan, steps => is_on_sheet(steps, sheet))
+        == every_changeover(plan, steps => is_priced(steps, cost_of))
+    }
+  }
+}
+
+// So a plan that keeps the rules has the same prices on the sheet as in the table.
+proof fn prices_plans_alike(
+  sheet: PriceSheet,
+  shift: Shift,
+  cost_of: fn(Color, Color, Purge) -> Cost?,
+) {
+  require are_rows_of(sheet.rows, sheet.colors, cost_of)
+  claim prices_alike(sheet, shift, cost_of)
+
+  prove every plan: ShiftPlan {
+    if can_be_run(plan, shift, sheet.colors) {
+      every_changeover(plan, steps => is_on_sheet(steps, sheet))
+        == every_changeover(plan, steps => is_priced(steps, cost_of))
+    }
+  } by {
+    prove every at, planned in plan.jobs {
+      is_on_sheet(planned.changeover.steps, sheet) == is_priced(planned.changeover.steps, cost_of)
+    } by {
+      prices_paths_alike(
+        planned.changeover,
+        color_before(at, plan.jobs, shift),
+        planned.job.color,
+        sheet,
+        shift,
+        cost_of,
+      )
+    }
+
+    if plan.closing is some(path) and shift.closing is some(to) {
+      prices_paths_alike(
+        path,
+        color_before(plan.jobs.size, plan.jobs, shift),
+        to,
+        sheet,
+        shift,
+        cost_of,
+      )
+    }
+  }
+}
+
+proof fn prices_paths_alike(
+  path: PurgePath,
+  from: Str,
+  to: Str,
+  sheet: PriceSheet,
+  shift: Shift,
+  cost_of: fn(Color, Color, Purge) -> Cost?,
+) {
+  require are_rows_of(sheet.rows, sheet.colors, cost_of),
+    is_changeover(path, from, to, shift, sheet.colors)
+  claim is_on_sheet(path.steps, sheet) == is_priced(path.steps, cost_of)
+
+  prove every step in path.steps { is_usable(step.from, step.to, step.purge) }
+  prove every step in path.steps {
+    sheet.price(step.from, step.to, step.purge) == cost_of(step.from, step.to, step.purge)
+  }
+}

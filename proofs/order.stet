@@ -236,10 +236,9 @@ spec fn looks_past(at: Int, outlook: Outlook) -> Bool {
 }
 
 // A plan that keeps the rules, at the sheet's prices.
-spec fn is_rival_plan(plan: ShiftPlan, shift: Shift, changeovers: Changeovers) -> Bool {
-  is_allowed_order(running_order(plan), shift.jobs)
-    and can_be_run(plan, shift, changeovers.sheet.colors)
-    and every_changeover(plan, steps => is_on_sheet(steps, changeovers.sheet))
+spec fn is_rival_plan(plan: ShiftPlan, shift: Shift, sheet: PriceSheet) -> Bool {
+  keeps_the_rules(plan, shift, sheet.colors)
+    and every_changeover(plan, steps => is_on_sheet(steps, sheet))
 }
 
 spec fn is_sound_outlook(outlook: Outlook) -> Bool {
@@ -251,7 +250,7 @@ spec fn is_sound_outlook(outlook: Outlook) -> Bool {
 proof fn no_plan_is_cheaper(outlook: Outlook) {
   require is_sound_outlook(outlook)
   claim every other: ShiftPlan {
-    if is_rival_plan(other, outlook.shift, outlook.changeovers) {
+    if is_rival_plan(other, outlook.shift, outlook.changeovers.sheet) {
       is_at_most(least_from(outlook.shift.start, 0, outlook), total_of(other))
     }
   } by {
@@ -261,7 +260,7 @@ proof fn no_plan_is_cheaper(outlook: Outlook) {
 }
 
 proof fn no_changeovers_are_cheaper(plan: ShiftPlan, shift: Shift, changeovers: Changeovers) {
-  require is_rival_plan(plan, shift, changeovers), is_for(changeovers, shift)
+  require is_rival_plan(plan, shift, changeovers.sheet), is_for(changeovers, shift)
   claim is_at_most(cost_of_order(running_order(plan), shift, changeovers), total_of(plan))
 
   order = running_order(plan)
