@@ -3,8 +3,9 @@
 // The package's users can't call them.
 
 import ./purgepath {
-  Color, Cost, Palette, Purge, PurgePath, Shift, ShiftPlan, Step, UnknownColor, every_changeover,
-  leads, never_returns, purges_dark_to_light_fully, total_cost,
+  Color, Cost, DuplicateJob, Palette, Purge, PurgePath, Shift, ShiftPlan, Step, TooManyColors,
+  UnknownColor, every_changeover, is_acceptable, keeps_the_rules, has_over_16_colors,
+  is_booked_twice, is_given, leads, never_returns, purges_dark_to_light_fully, total_cost,
 }
 
 pub type Table = Map<(Color, Color, Purge), Cost>
@@ -127,14 +128,25 @@ pub fn plan_slow_sample(palette: Palette, from: Str, to: Str) -> PurgePath? {
 
 pub fn plan_shift(palette: Palette, shift: Shift, prices: Table) -> ShiftPlan? {
   claim terminates
-  claim if succeeds and result is some(plan) { is_safe(plan, shift) }
+  claim succeeds == is_acceptable(shift, palette.colors)
+  claim if succeeds and result is some(plan) { is_safe(plan, shift) } by {
+    if result is some(plan) { does_no_harm(plan, shift, palette.colors) }
+  }
 
   palette.plan_shift(shift, (a, b, purge) => prices.get((a, b, purge)))
 }
 
 pub fn plan_live_shift(palette: Palette, shift: Shift) -> ShiftPlan? {
   claim terminates
-  claim if succeeds and result is some(plan) { is_safe(plan, shift) }
+  claim succeeds == (is_acceptable(shift, palette.colors) and LivePrices.quote never failed)
+  claim before LivePrices.quote { is_acceptable(shift, palette.colors) }
+  claim if fails UnknownColor { name } { is_given(name, shift) and not has_color(palette, name) }
+  claim if fails DuplicateJob { name } { is_booked_twice(name, shift.jobs) }
+  claim if fails TooManyColors { wave } { has_over_16_colors(wave, shift.jobs) }
+  claim if succeeds and result is some(plan) { is_safe(plan, shift) } by {
+    if result is some(plan) { does_no_harm(plan, shift, palette.colors) }
+  }
+
   claim LivePrices.quote.calls.size == purgepath.ask_for_shift.calls.size
   claim before LivePrices.quote { LivePrices.quote never failed }
 
@@ -142,7 +154,15 @@ pub fn plan_live_shift(palette: Palette, shift: Shift) -> ShiftPlan? {
 }
 
 pub fn plan_slow_shift(palette: Palette, shift: Shift) -> ShiftPlan? {
-  claim if succeeds and result is some(plan) { is_safe(plan, shift) }
+  claim succeeds == (is_acceptable(shift, palette.colors) and wait_for_quote never failed)
+  claim before wait_for_quote { is_acceptable(shift, palette.colors) }
+  claim if fails UnknownColor { name } { is_given(name, shift) and not has_color(palette, name) }
+  claim if fails DuplicateJob { name } { is_booked_twice(name, shift.jobs) }
+  claim if fails TooManyColors { wave } { has_over_16_colors(wave, shift.jobs) }
+  claim if succeeds and result is some(plan) { is_safe(plan, shift) } by {
+    if result is some(plan) { does_no_harm(plan, shift, palette.colors) }
+  }
+
   claim SlowPrices.quote.calls.size == purgepath.ask_for_shift.calls.size
   claim before wait_for_quote { wait_for_quote never failed }
 
@@ -162,6 +182,29 @@ spec fn is_safe(plan: ShiftPlan, shift: Shift) -> Bool {
       plan,
       steps => leaves_no_dark_trace(steps) and wastes_none_of(shift.reserved, steps),
     )
+}
+
+proof fn does_no_harm(plan: ShiftPlan, shift: Shift, colors: [Color]) {
+  require keeps_the_rules(plan, shift, colors)
+  claim is_safe(plan, shift)
+
+  prove every job in shift.jobs { purgepath.running_order(plan).has(job) }
+  prove every job in shift.jobs {
+    any planned in plan.jobs { planned.job == job }
+  }
+
+  prove every_changeover(plan, steps => wastes_none_of(shift.reserved, steps))
+  prove every planned in plan.jobs { leaves_no_dark_trace(planned.changeover.steps) } by {
+    purges_each_trace(planned.changeover.steps)
+  }
+
+  if plan.closing is some(path) { purges_each_trace(path.steps) }
+}
+
+proof fn purges_each_trace(steps: [Step]) {
+  require purges_dark_to_light_fully(steps),
+    every i in 1..steps.size { steps[i - 1].to == steps[i].from }
+  claim leaves_no_dark_trace(steps)
 }
 
 spec fn wastes_none_of(reserved: [Text], steps: [Step]) -> Bool {

@@ -46,6 +46,7 @@ pub fn Palette.plan_shift<E>(
   shift: Shift,
   cost_of: readonly fn(from: Color, to: Color, purge: Purge) -> Cost? fails E,
 ) -> ShiftPlan? fails UnknownColor | DuplicateJob | TooManyColors | E {
+  claim if succeeds { is_acceptable(shift, @colors) }
   claim if succeeds and result is some(plan) { keeps_the_rules(plan, shift, @colors) }
   claim if succeeds and result is some(plan) { plan.cost == total_of(plan) }
   claim if succeeds and result is some(plan) {
@@ -77,6 +78,7 @@ pub fn Palette.plan_shift<E>(
 
   positions = positions_of(@colors)
   check_colors(shift, positions)
+  proof knows_the_colors(shift, positions, @colors)
   check_names(shift.jobs)
   waves = waves_of(shift.jobs)
   sheet = PriceSheet { colors: @colors, positions, rows: ask_for_all(@colors, cost_of) }
@@ -117,6 +119,9 @@ fn cheapest_plan(waves: [Wave], shift: Shift, take sheet: PriceSheet) -> ShiftPl
 }
 
 fn check_colors(shift: Shift, positions: Map<Text, Size>) fails UnknownColor {
+  claim succeeds == are_all_known(shift, name => positions.has(name))
+  claim if fails UnknownColor { name } { is_given(name, shift) and not positions.has(name) }
+
   check_color(shift.start, positions)
   for job in shift.jobs { check_color(job.color, positions) }
   if shift.closing is some(name) { check_color(name, positions) }
@@ -128,8 +133,19 @@ fn check_color(name: Str, positions: Map<Text, Size>) fails UnknownColor {
 }
 
 fn check_names(jobs: [Job]) fails DuplicateJob {
+  claim succeeds == jobs.all_distinct(job => job.name)
+  claim if fails DuplicateJob { name } { is_booked_twice(name, jobs) }
+
   var names = Set<Text>()
-  for job in jobs {
+  for at, job in jobs {
+    invariant every name in names {
+      any i in 0..at { jobs[i].name == name }
+    }
+
+    invariant every i in 0..at {
+      names.has(jobs[i].name) and every j in 0..i { jobs[i].name != jobs[j].name }
+    }
+
     if not names.add(job.name) { fail DuplicateJob { name: job.name } }
   }
 }
@@ -142,6 +158,11 @@ type Wave { number: Int, batches: List<Batch> } where batches.size <= max_colors
 
 // Returns the waves from the lowest to the highest.
 fn waves_of(jobs: [Job]) -> List<Wave> fails TooManyColors {
+  claim if succeeds {
+    every wave: Int { not has_over_16_colors(wave, jobs) }
+  }
+
+  claim if fails TooManyColors { wave } { has_over_16_colors(wave, jobs) }
   claim if succeeds { are_waves_of(result, jobs) }
 
   var waves = List<Wave>()
@@ -159,6 +180,10 @@ fn waves_of(jobs: [Job]) -> List<Wave> fails TooManyColors {
   }
 
   waves.sort_by(wave => wave.number)
+  prove every wave: Int { not has_over_16_colors(wave, jobs) } by {
+    fits_in_a_wave(wave, waves, jobs)
+  }
+
   waves
 }
 
@@ -167,7 +192,12 @@ fn Wave.new(number: Int, jobs: [Job]) -> Wave fails TooManyColors {
     result.number == number and are_batches_of(result.batches, jobs)
   }
 
+  claim if fails TooManyColors { wave } {
+    wave == number and any names: List<Text> { names.size > 16 and are_colors_of(names, jobs) }
+  }
+
   by_color = jobs.group_by(job => job.color)
+  prove are_colors_of(by_color.keys(), jobs)
   if by_color.size > max_colors_per_wave { fail TooManyColors { wave: number } }
   Wave { number, batches: by_color.map((color, members) => Batch { color, jobs: members }) }
 }
@@ -311,4 +341,44 @@ spec fn was_answered(from: Color, to: Color, purge: Purge, price: Cost?) -> Bool
 // There's always such a table, since no price is asked for twice.
 spec fn fits_the_shift_answers(prices: Table) -> Bool {
   every ask_for_shift(from, to, purge) returned answer { prices.get((from, to, purge)) == answer }
+}
+
+// The reasons to refuse a shift.
+
+pub spec fn is_acceptable(shift: Shift, colors: [Color]) -> Bool {
+  are_all_known(shift, name => colors.any(color => color.name == name))
+    and shift.jobs.all_distinct(job => job.name)
+    and every wave: Int { not has_over_16_colors(wave, shift.jobs) }
+}
+
+spec fn are_all_known(shift: Shift, is_known: fn(Str) -> Bool) -> Bool {
+  is_known(shift.start)
+    and (every job in shift.jobs { is_known(job.color) })
+    and (if shift.closing is some(name) { is_known(name) })
+    and every name in shift.reserved { is_known(name) }
+}
+
+pub spec fn is_given(name: Str, shift: Shift) -> Bool {
+  shift.start == name
+    or shift.jobs.any(job => job.color == name)
+    or shift.closing == name
+    or shift.reserved.any(reserved => reserved == name)
+}
+
+pub spec fn is_booked_twice(name: Str, jobs: [Job]) -> Bool {
+  any i in 0..jobs.size {
+    any j in 0..i { jobs[i].name == name and jobs[j].name == name }
+  }
+}
+
+pub spec fn has_over_16_colors(wave: Int, jobs: [Job]) -> Bool {
+  any names: List<Text> {
+    names.size > 16 and are_colors_of(names, jobs.filter(job => job.wave == wave))
+  }
+}
+
+spec fn are_colors_of(names: [Text], jobs: [Job]) -> Bool {
+  names.all_distinct(name => name) and every name in names {
+    any job in jobs { job.color == name }
+  }
 }

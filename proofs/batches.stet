@@ -58,6 +58,27 @@ spec fn are_waves_of(waves: [Wave], booked: [Job]) -> Bool {
     }
 }
 
+proof fn fits_in_a_wave(number: Int, waves: [Wave], booked: [Job]) {
+  require are_waves_of(waves, booked)
+  claim not has_over_16_colors(number, booked)
+
+  members = booked.filter(job => job.wave == number)
+  prove every names: List<Text> {
+    if are_colors_of(names, members) { names.size <= 16 }
+  } by {
+    if waves.first_where(wave => wave.number == number) is some(wave) {
+      colors = wave.batches.map(batch => batch.color)
+      prove every name in names { colors.has(name) }
+      pigeonhole(names, name => name, colors)
+    } else {
+      prove members.size == 0
+      prove if names.size > 0 {
+        any job in members { job.color == names[0] }
+      }
+    }
+  }
+}
+
 spec fn has_begun(order: [Job], wave: Int, color: Str) -> Bool {
   any job in order { job.wave == wave and job.color == color }
 }

@@ -7,6 +7,15 @@ spec fn is_index(positions: Map<Text, Size>, colors: [Color]) -> Bool {
     and every at in 0..colors.size { positions.get(colors[at].name) == at }
 }
 
+proof fn knows_the_colors(shift: Shift, positions: Map<Text, Size>, colors: [Color]) {
+  require is_index(positions, colors), are_all_known(shift, name => positions.has(name))
+  claim are_all_known(shift, name => colors.any(color => color.name == name))
+
+  prove every name: Text {
+    if positions.get(name) is some(at) { at < colors.size and colors[at].name == name }
+  }
+}
+
 spec fn is_on_sheet(steps: [Step], sheet: PriceSheet) -> Bool {
   is_priced(steps, (from, to, purge) => sheet.price(from, to, purge))
 }
