@@ -15,11 +15,7 @@ fn positions_of(colors: [Color]) -> Map<Text, Size> {
   claim is_index(result, colors)
 
   var positions = Map<Text, Size>()
-  for at, color in colors {
-    invariant is_index(positions, colors[..at])
-
-    positions[color.name] = at
-  }
+  for at, color in colors { positions[color.name] = at }
 
   positions
 }
@@ -117,10 +113,7 @@ fn Changeovers.new(take sheet: PriceSheet, shift: Shift) -> Changeovers {
   reserved = Set.of(shift.reserved)
   var labels = Map<Text, List<Label?>>()
   labels[shift.start] = sheet.labels_from(shift.start, reserved)
-  for at, job in shift.jobs {
-    invariant every start, found in labels { are_labels_from(start, found, sheet, reserved) }
-    invariant labels.has(shift.start) and every done in shift.jobs[..at] { labels.has(done.color) }
-
+  for job in shift.jobs {
     if not labels.has(job.color) { labels[job.color] = sheet.labels_from(job.color, reserved) }
   }
 

@@ -74,13 +74,7 @@ fn cheapest_order(waves: [Wave], shift: Shift, changeovers: Changeovers) -> List
         changeovers,
       )
       (next, _) = try cheapest_next(costs, left, to_finish)
-      proof adds_one_changeover(
-        order,
-        wave.batches[next].jobs,
-        wave.batches[next].color,
-        shift,
-        changeovers,
-      )
+      proof pays_for_a_batch(order, wave, next, shift, changeovers)
       proof runs_a_batch(order, waves, at, left, next, shift.jobs)
       order.extend(wave.batches[next].jobs)
       in_line = wave.batches[next].color
@@ -103,7 +97,6 @@ fn costs_after_waves(waves: [Wave], shift: Shift, changeovers: Changeovers) -> L
 
   var after = List<List<i128?>>.filled(waves.size, [])
   for at in reverse 0..waves.size {
-    invariant after.size == waves.size
     invariant every later in at..waves.size {
       looks_past(later, Outlook { waves, after, shift, changeovers })
     }
@@ -205,9 +198,6 @@ fn cheapest_next(
   var best: (BatchPosition, i128)? = none
   for next, cost in costs {
     invariant best?.1 == least_by_table(next, costs, left, to_finish)
-    invariant if best is some((at, total)) {
-      at < next and total == cost_by_table(at, costs, left, to_finish)
-    }
 
     if not includes(left, next) { continue }
     changeover = cost else continue

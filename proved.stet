@@ -188,17 +188,9 @@ proof fn does_no_harm(plan: ShiftPlan, shift: Shift, colors: [Color]) {
   require keeps_the_rules(plan, shift, colors)
   claim is_safe(plan, shift)
 
-  prove every job in shift.jobs { purgepath.running_order(plan).has(job) }
-  prove every job in shift.jobs {
-    any planned in plan.jobs { planned.job == job }
-  }
-
-  prove every_changeover(plan, steps => wastes_none_of(shift.reserved, steps))
   prove every planned in plan.jobs { leaves_no_dark_trace(planned.changeover.steps) } by {
     purges_each_trace(planned.changeover.steps)
   }
-
-  if plan.closing is some(path) { purges_each_trace(path.steps) }
 }
 
 proof fn purges_each_trace(steps: [Step]) {

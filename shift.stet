@@ -142,10 +142,6 @@ fn check_names(jobs: [Job]) fails DuplicateJob {
       any i in 0..at { jobs[i].name == name }
     }
 
-    invariant every i in 0..at {
-      names.has(jobs[i].name) and every j in 0..i { jobs[i].name != jobs[j].name }
-    }
-
     if not names.add(job.name) { fail DuplicateJob { name: job.name } }
   }
 }

@@ -139,13 +139,6 @@ proof fn runs_a_batch(
   wave = waves[at]
   batch = wave.batches[next]
   adds_a_batch(order, wave.number, batch.color, booked)
-  prove every job in batch.jobs { job.wave == wave.number and job.color == batch.color }
-  prove has_begun(order + batch.jobs, wave.number, batch.color) by {
-    prove (order + batch.jobs)[order.size] == batch.jobs[0]
-  }
-
-  prove has_begun_waves(order + batch.jobs, waves, at)
-  prove are_left(excluding(left, next), wave, order + batch.jobs)
 }
 
 proof fn adds_a_batch(order: [Job], wave: Int, color: Str, booked: [Job]) {
@@ -155,30 +148,11 @@ proof fn adds_a_batch(order: [Job], wave: Int, color: Str, booked: [Job]) {
 
   added = batch_in(booked, wave, color)
   prove every job in added { job.wave == wave and job.color == color }
-  prove is_in_wave_order(order + added)
-  prove keeps_batches_together(order + added)
-  prove every job in order + added {
-    batch_in(order + added, job.wave, job.color) == batch_in(booked, job.wave, job.color)
-  } by {
-    filter_join(order, added, other => other.wave == job.wave and other.color == job.color)
-    if job.wave == wave and job.color == color {
-      filter_none(order, other => other.wave == job.wave and other.color == job.color)
-      filter_all(added, other => other.wave == job.wave and other.color == job.color)
-    } else {
-      filter_none(added, other => other.wave == job.wave and other.color == job.color)
-    }
-  }
 }
 
 proof fn ends_a_wave(order: [Job], waves: [Wave], at: Int, booked: [Job]) {
   require are_waves_of(waves, booked), is_running_wave(order, waves, at, 0)
   claim has_run_waves(order, waves, at + 1)
-
-  prove every b in 0..waves[at].batches.size {
-    has_begun(order, waves[at].number, waves[at].batches[b].color)
-  } by {
-    prove not includes(0, b)
-  }
 }
 
 proof fn ends_the_shift(order: [Job], waves: [Wave], booked: [Job]) {
@@ -186,12 +160,12 @@ proof fn ends_the_shift(order: [Job], waves: [Wave], booked: [Job]) {
   require has_run_waves(order, waves, waves.size)
   claim is_allowed_order(order, booked)
 
-  prove every job in booked { has_begun(order, job.wave, job.color) }
   prove every job in booked {
     batch_in(order, job.wave, job.color) == batch_in(booked, job.wave, job.color)
   }
 
   prove every job in order + booked { order.count_of(job) == booked.count_of(job) } by {
+    // Both lists have the same batches, so they have each job the same number of times.
     is_counted_in_its_batch(job, order)
     is_counted_in_its_batch(job, booked)
   }

@@ -10,10 +10,6 @@ spec fn is_index(positions: Map<Text, Size>, colors: [Color]) -> Bool {
 proof fn knows_the_colors(shift: Shift, positions: Map<Text, Size>, colors: [Color]) {
   require is_index(positions, colors), are_all_known(shift, name => positions.has(name))
   claim are_all_known(shift, name => colors.any(color => color.name == name))
-
-  prove every name: Text {
-    if positions.get(name) is some(at) { at < colors.size and colors[at].name == name }
-  }
 }
 
 spec fn is_on_sheet(steps: [Step], sheet: PriceSheet) -> Bool {
@@ -164,17 +160,6 @@ proof fn prices_plans_alike(
         cost_of,
       )
     }
-
-    if plan.closing is some(path) and shift.closing is some(to) {
-      prices_paths_alike(
-        path,
-        color_before(plan.jobs.size, plan.jobs, shift),
-        to,
-        sheet,
-        shift,
-        cost_of,
-      )
-    }
   }
 }
 
@@ -189,9 +174,4 @@ proof fn prices_paths_alike(
   require are_rows_of(sheet.rows, sheet.colors, cost_of),
     is_changeover(path, from, to, shift, sheet.colors)
   claim is_on_sheet(path.steps, sheet) == is_priced(path.steps, cost_of)
-
-  prove every step in path.steps { is_usable(step.from, step.to, step.purge) }
-  prove every step in path.steps {
-    sheet.price(step.from, step.to, step.purge) == cost_of(step.from, step.to, step.purge)
-  }
 }

@@ -63,11 +63,29 @@ proof fn adds_one_changeover(
   decreases batch.size
 
   earlier = batch[..batch.size - 1]
-  prove (order + batch)[..order.size + batch.size - 1] == order + earlier
   prove changeover_cost(color, color, changeovers) == 0
   if batch.size > 1 {
     adds_one_changeover(order, earlier, color, shift, changeovers)
   }
+}
+
+proof fn pays_for_a_batch(
+  order: [Job],
+  wave: Wave,
+  next: Int,
+  shift: Shift,
+  changeovers: Changeovers,
+) {
+  require is_wave_of(wave, shift.jobs), is_for(changeovers, shift), 0 <= next < wave.batches.size
+  claim cost_of_jobs(order + wave.batches[next].jobs, shift, changeovers) == plus(
+    cost_of_jobs(order, shift, changeovers),
+    changeover_cost(last_color(order, shift), wave.batches[next].color, changeovers),
+  )
+
+  // The batch holds a booked job, so there's a search from its color.
+  batch = wave.batches[next]
+  prove shift.jobs.has(batch.jobs[0])
+  adds_one_changeover(order, batch.jobs, batch.color, shift, changeovers)
 }
 
 // One wave's table.
@@ -265,7 +283,6 @@ proof fn no_changeovers_are_cheaper(plan: ShiftPlan, shift: Shift, changeovers: 
 
   order = running_order(plan)
   prove every job in order { shift.jobs.has(job) }
-  prove every at in 0..=order.size { changeovers.labels.has(color_before(at, plan.jobs, shift)) }
   prove every at in 0..order.size {
     is_at_most(
       changeover_cost(color_before(at, plan.jobs, shift), order[at].color, changeovers),
@@ -282,6 +299,8 @@ proof fn no_changeovers_are_cheaper(plan: ShiftPlan, shift: Shift, changeovers: 
   }
 
   adds_up_to_no_more(plan, order.size, shift, changeovers)
+
+  // The closing changeover counts too.
   if plan.closing is some(path) and shift.closing is some(to) {
     no_changeover_is_cheaper(
       path,
@@ -324,7 +343,6 @@ proof fn no_changeover_is_cheaper(
   claim is_at_most(changeover_cost(from, to, changeovers), total_cost(path.steps))
 
   sheet = changeovers.sheet
-  prove every step in path.steps { may_leave(step.from, from, changeovers.reserved) }
   prove sheet.positions.has(from) and sheet.positions.has(to)
   prove is_rival(
     path.steps,
@@ -341,10 +359,6 @@ proof fn no_order_is_cheaper(order: [Job], outlook: Outlook) {
   claim if cost_of_order(order, outlook.shift, outlook.changeovers) is some(total) {
     is_at_most(least_from(outlook.shift.start, 0, outlook), total)
   }
-
-  prove every job in order { outlook.shift.jobs.has(job) }
-  prove every job in outlook.shift.jobs { order.has(job) }
-  prove is_order_of(order, outlook.waves)
 
   no_rest_is_cheaper(order, 0, 0, outlook)
 }
@@ -392,23 +406,9 @@ proof fn no_rest_is_cheaper(order: [Job], count: Int, at: Int, outlook: Outlook)
   if at < outlook.waves.size {
     wave = outlook.waves[at]
     end = order.find_where(job => job.wave > wave.number) else order.size
-    prove every i, job in order { (count <= i < end) == (job.wave == wave.number) }
     no_rest_is_cheaper(order, end, at + 1, outlook)
-    prove are_left(wave.all_batches(), wave, order[..count])
     no_rest_of_wave_is_cheaper(order, count, end, at, wave.all_batches(), outlook)
-    has_a_batch(wave)
-  } else {
-    prove count == order.size by {
-      if count < order.size { prove order.has(order[count]) }
-    }
   }
-}
-
-proof fn has_a_batch(wave: Wave) {
-  require wave.batches.size > 0
-  claim wave.all_batches() != 0
-
-  prove includes(wave.all_batches(), 0)
 }
 
 proof fn is_empty_set(set: BatchSet) {
