@@ -153,7 +153,7 @@ prices that it was given. With n colors, a path takes at most n × (n − 1) loo
 whole table first, however few jobs it has, which takes up to 2 × n × (n − 1).
 
 ## What's proved
-These are proved of both functions, for any palette and whatever the lookup answers, even if it
+These are proved of both path functions, for any palette and whatever the lookup answers, even if it
 waits, it fails or its prices change during the call:
 - A path leads from the one color to the other, and never visits the same color twice.
 - Each step is a purge that the lookup offered during the call, at the price that it gave, and the
@@ -173,6 +173,24 @@ Of `cheapest_path`, it's also proved that every dark-to-light step is a full pur
 a full purge somewhere between any dark color and any light one that comes after it. `Palette.new`
 is proved to keep its colors, and to refuse them exactly when a name is listed twice.
 
+These are proved of `plan_shift`, for any shift and the same lookups:
+- A plan runs every job exactly once, in wave order. Jobs of one color in one wave run back to back,
+  in booked order.
+- Each changeover leads from the color in the line to the next job's, or to the closing color, by
+  purges that the lookup offered, at the prices that it gave. None visits a color twice or flushes
+  with a reserved one, and every dark-to-light step is a full purge.
+- Each changeover's cost is the sum of its steps, and the total is the sum of the changeovers.
+- No plan that keeps these rules is cheaper at the prices that the lookup gave, and the answer is
+  none exactly when there's no such plan.
+- No price is asked for twice, none from a color to itself, and at most 2 × n × (n − 1) in all.
+- The call fails exactly when one of the three refusals applies or the lookup fails. A refusal names
+  a color, job or wave that's at fault, and no price is asked for in a shift that's refused, or
+  after a lookup has failed.
+- The call ends, if the lookup ends without waiting.
+
+It isn't proved that `plan_shift` never panics, so a program that says `must not panic` can't be
+released with a call to it. Its indexes and sums are checked at run time instead.
+
 The proofs take your word for each color's shade, and assume that memory doesn't run out and the
 call isn't canceled. They're made for the lookups in proved.stet, which stand for a fixed table, a
 changing one and one that's waited for. To have a rule proved for your own lookup, claim it on your
@@ -182,16 +200,20 @@ function that calls this package.
 The compiler refuses a lookup that changes its table or a variable, one that queries Postgres or a
 web service, and the test-booth function in a program that bans opt-outs. test/misuse.sh and
 test/remote_table.sh try those in a user's project. The compiler also checks that the package offers
-no way into its search but `cheapest_path` and the test-booth function.
+no way into its search but `cheapest_path`, `plan_shift` and the test-booth function.
 
 A price that may be negative is checked at run time, and panics in your lookup, where it becomes a
 `Cost`.
 
 These are only tested:
 - That a call ends when its lookup waits, and that several planners can share one table.
-- That a call carries on after a cancel or a deadline, for as long as its lookup answers.
-- That a negative price panics.
-- How ties are broken.
-- That the example above prints what's shown, and that a palette of 2,000 colors works.
+- That a path's call carries on after a cancel or a deadline, for as long as its lookup answers.
+- That a negative price panics, in a path's lookup.
+- How ties are broken, between paths and between a shift's orders.
+- That a second shift asks for its prices afresh.
+- That the examples above print what's shown, and that a path through 2,000 colors is found.
+- That 500 jobs in four waves of 16 colors, on 200 colors with every pair priced, are planned in
+  under five seconds. It took about 0.6 s, and each further wave of 16 colors adds about 0.15 s.
 
-Both functions are also compared with a model that tries every path.
+Both path functions are also compared with a model that tries every path, and `plan_shift` with one
+that tries every order.

@@ -156,8 +156,8 @@ fn Palette.position_of(self, name: Str) -> Size fails UnknownColor {
 
 type Booth = production | sample_panels
 
-// The marked function is the only way to choose sample_panels. Any other caller of search could
-// skip the full purge, even in a program that bans opt-outs.
+// The marked function is the only way to choose sample_panels. Any other caller of these could skip
+// the full purge, even in a program that bans opt-outs. A shift's searches are proved not to.
 claim never uses search except [Palette.cheapest_path, Palette.cheapest_path_for_test_booth]
 claim never uses label_colors except [search, PriceSheet.labels_from]
 
