@@ -149,8 +149,8 @@ or a web service,** even through a port of your own, since Stet doesn't count th
 `readonly`. Load such prices into a Map before the call, and have the lookup read that.
 
 A call asks for each price at most once and keeps none for later, so its answer is right for the
-prices that it was given. With n colors, a path takes at most n × (n − 1) lookups. A shift reads the
-whole table first, however few jobs it has, which takes up to 2 × n × (n − 1).
+prices that it was given. With n colors, a path takes at most n × (n − 1) lookups. A shift
+reads the whole table first, however few jobs it has, which takes up to 2 × n × (n − 1).
 
 ## What's proved
 These are proved of both path functions, for any palette and whatever the lookup answers, even if it
