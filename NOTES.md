@@ -1,13 +1,16 @@
 # Notes
 
 ## Open questions
-None. The owner has settled the three earlier ones, which are marked as decided below.
+- May a dark color go to a light one of its own family with no purge? The ticket on families says
+  that relatives need none, but doesn't mention shades or lift rule 1. So rule 1 wins: that one
+  change still takes a full purge, at the table's price, except in a test booth. From the light
+  color to the dark one there's no purge.
 
 ## Rules that must always hold
 1. No trace of a dark color reaches a light one: every dark-to-light step is a full purge, unless
    the test-booth function was used. That function is marked, so a production program can ban it.
 2. A path can be run as it stands: it leads from the current color to the next one, by purges that
-   are in the table, at the table's prices.
+   are in the table, at the table's prices, and by steps that need no purge.
 3. The cost that I'm quoted is the sum of the path's steps.
 4. No path in the table is cheaper than the one I get.
 5. A path never visits the same color twice.
@@ -19,6 +22,8 @@ None. The owner has settled the three earlier ones, which are marked as decided 
    full purge on every dark-to-light step and no reserved color as a flush.
 10. A plan's total is the sum of its changeovers, and no plan that keeps the rules is cheaper.
 11. I'm told that a shift has no plan exactly when none keeps the rules.
+12. A step with no purge costs 0, and only ever joins two colors of one family.
+13. A palette with no families gets the same answers as it did before there were families.
 
 ## Other rules
 - Decided: a color is just dark or light. Black to navy needs no full purge if both are dark.
@@ -29,10 +34,17 @@ None. The owner has settled the three earlier ones, which are marked as decided 
 - The path from a color to itself has no steps and costs 0, whatever the table says.
 - A price applies only in its own direction.
 - If a full purge and a partial one cost the same, the full one is used.
-- If going through flush colors costs the same as a direct purge, the direct purge is used. Other
+- If going through flush colors costs the same as a direct step, the direct step is used. Other
   ties depend on the palette's order, and the same inputs always give the same path.
 - If the table has only a partial purge from a dark color to a light one, that step can't be used
   outside a test booth. It isn't treated as a full purge at the partial one's price.
+- A change between two colors of one family is a step with no purge, in either direction, unless
+  rule 1 forbids it. It's chosen over any purge between the two, so their prices aren't asked for.
+- A color that's passed through with no purge is a flush color like any other.
+- Family names are compared exactly, and an empty name is a name like any other. A color that names
+  no family has no relatives.
+- Two colors of one family are still two colors, also for a wave's limit of 16.
+- A lookup is only asked about full and partial purges.
 - A shift's jobs of one color in one wave run back to back, in booked order.
 - A shift's changeovers keep the rules of a single path, ties included, and never use a reserved
   color as a flush. It may still be the starting color, a job's color or the closing color.
@@ -40,5 +52,6 @@ None. The owner has settled the three earlier ones, which are marked as decided 
   then whose second was, and so on.
 - A shift is refused, before any price is asked for, if it names a color that isn't in the palette,
   has two jobs with one name, or has a wave of more than 16 colors.
-- Jobs' names are compared exactly too. A wave's number may be 0 or negative, and a color may be
-  reserved twice.
+- Jobs' names are compared exactly too.
+- Decided: a wave's number may be 0 or negative, a color may be reserved twice, and a shift may read
+  the whole table first.
