@@ -90,17 +90,17 @@ fn PriceSheet.price(self, from: Color, to: Color, purge: Purge) -> Cost? {
   }
 }
 
-// No purge leaves a reserved color, unless the changeover starts there, so it can't be a flush.
-fn may_leave(color: Color, start: Str, reserved: Set<Text>) -> Bool {
-  color.name == start or not reserved.has(color.name)
-}
-
 fn PriceSheet.labels_from(self, start: Str, reserved: Set<Text>) -> List<Label?> {
   claim are_labels_from(start, result, self, reserved)
 
-  label_colors(@colors, @positions[start], none, :production, (from, to, purge) => {
-    if may_leave(from, start, reserved) { @price(from, to, purge) } else { none }
-  })
+  label_colors(
+    @colors,
+    @positions[start],
+    none,
+    :production,
+    reserved,
+    (from, to, purge) => @price(from, to, purge),
+  )
 }
 
 // There's one search from the starting color, and one from each job's color.

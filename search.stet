@@ -27,7 +27,7 @@ fn search<E>(
 
   claim if succeeds and result is some(path) { is_priced(path.steps, cost_of) }
   claim every other: List<Step> {
-    if succeeds and is_rival(other, colors, start, goal, booth, cost_of) {
+    if succeeds and is_rival(other, colors, start, goal, booth, Set(), cost_of) {
       result is some(path) and path.cost <= total_cost(other)
     }
   }
@@ -44,24 +44,26 @@ fn search<E>(
   claim before ask(a, b, purge) { a != b and ask(a, b, purge) never called }
   claim ask.calls.size <= colors.size * (colors.size - 1)
 
-  path_between(start, goal, colors, label_colors(colors, start, goal, booth, cost_of))
+  path_between(start, goal, colors, label_colors(colors, start, goal, booth, Set(), cost_of))
 }
 
 // Labels the colors, from the start outward. It stops once the goal's label is the cheapest, or
-// with no goal, once they all are. A color that can't be reached gets no label.
+// with no goal, once they all are. A color that can't be reached gets no label. A reserved color
+// may be a path's start or its end, but is never a flush.
 fn label_colors<E>(
   colors: [Color],
   start: Size,
   goal: Size?,
   booth: Booth,
+  reserved: Set<Text>,
   cost_of: readonly fn(Color, Color, Purge) -> Cost? fails E,
 ) -> List<Label?> fails E {
   proved require start < colors.size, has_distinct_names(colors)
-  claim if succeeds { is_sound(result, colors, start, booth) }
+  claim if succeeds { is_sound(result, colors, start, booth, reserved) }
   claim if succeeds { links_are_priced(result, colors, cost_of) }
   claim every end in 0..colors.size {
     if succeeds and (goal is none or goal == end) {
-      is_cheapest(end, result, colors, start, booth, cost_of)
+      is_cheapest(end, result, colors, start, booth, reserved, cost_of)
     }
   }
 
@@ -69,7 +71,15 @@ fn label_colors<E>(
   claim every prices: Table {
     every end in 0..colors.size {
       if succeeds and fits_the_answers(prices) and (goal is none or goal == end) {
-        is_cheapest(end, result, colors, start, booth, (a, b, purge) => prices.get((a, b, purge)))
+        is_cheapest(
+          end,
+          result,
+          colors,
+          start,
+          booth,
+          reserved,
+          (a, b, purge) => prices.get((a, b, purge)),
+        )
       }
     }
   }
@@ -80,12 +90,12 @@ fn label_colors<E>(
   var labels = List<Label?>.filled(colors.size, none)
   labels[start] = Label { total: 0, step_count: proof_only(0), link: none }
   while nearest_unsettled(labels) is some((at, label)) {
-    invariant is_sound(labels, colors, start, booth)
+    invariant is_sound(labels, colors, start, booth, reserved)
     invariant settled_are_nearest(labels)
     invariant links_are_priced(labels, colors, cost_of)
-    invariant settled_are_extended(labels, colors, booth, cost_of, but: none)
+    invariant settled_are_extended(labels, colors, start, booth, reserved, cost_of, but: none)
     invariant links_are_quoted(labels, colors)
-    invariant settled_are_extended_live(labels, colors, booth, but: none)
+    invariant settled_are_extended_live(labels, colors, start, booth, reserved, but: none)
     invariant only_asked_from_settled(labels, colors)
     invariant ask.calls.size <= lookups_for(settled_count(labels), colors.size)
     decreases labels.size - settled_count(labels)
@@ -94,16 +104,18 @@ fn label_colors<E>(
 
     spec settled_before = settled_count(labels)
     labels[at] = Label { ..label, is_settled: true }
+    if not may_leave(colors[at], colors[start].name, reserved) { continue }
+
     for next, color in colors {
-      invariant is_sound(labels, colors, start, booth)
+      invariant is_sound(labels, colors, start, booth, reserved)
       invariant labels[at] == Label { ..label, is_settled: true }
       invariant settled_count(labels) == settled_before + 1
       invariant is_frontier(labels, label.total)
       invariant links_are_priced(labels, colors, cost_of)
-      invariant settled_are_extended(labels, colors, booth, cost_of, but: at)
+      invariant settled_are_extended(labels, colors, start, booth, reserved, cost_of, but: at)
       invariant is_extended(at, next, labels, colors, booth, cost_of)
       invariant links_are_quoted(labels, colors)
-      invariant settled_are_extended_live(labels, colors, booth, but: at)
+      invariant settled_are_extended_live(labels, colors, start, booth, reserved, but: at)
       invariant is_extended_live(at, next, labels, colors, booth)
       invariant only_asked_from_settled(labels, colors)
       invariant every k in next..colors.size { ask(colors[at], colors[k]) never called }
@@ -129,15 +141,25 @@ fn label_colors<E>(
   }
 
   prove every end in 0..colors.size {
-    if goal is none or goal == end { is_cheapest(end, labels, colors, start, booth, cost_of) }
+    if goal is none or goal == end {
+      is_cheapest(end, labels, colors, start, booth, reserved, cost_of)
+    }
   } by {
-    finds_the_cheapest(end, labels, colors, start, booth, cost_of)
+    finds_the_cheapest(end, labels, colors, start, booth, reserved, cost_of)
   }
 
   prove every prices: Table {
     every end in 0..colors.size {
       if fits_the_answers(prices) and (goal is none or goal == end) {
-        is_cheapest(end, labels, colors, start, booth, (a, b, purge) => prices.get((a, b, purge)))
+        is_cheapest(
+          end,
+          labels,
+          colors,
+          start,
+          booth,
+          reserved,
+          (a, b, purge) => prices.get((a, b, purge)),
+        )
       }
     }
   } by {
@@ -147,11 +169,17 @@ fn label_colors<E>(
       colors,
       start,
       booth,
+      reserved,
       (a, b, purge) => prices.get((a, b, purge)),
     )
   }
 
   labels
+}
+
+// No step leaves a reserved color, unless the path starts there, so it can't be a flush.
+fn may_leave(color: Color, start: Str, reserved: Set<Text>) -> Bool {
+  color.name == start or not reserved.has(color.name)
 }
 
 fn nearest_unsettled(labels: [Label?]) -> (Size, Label)? {

@@ -16,17 +16,6 @@ spec fn is_on_sheet(steps: [Step], sheet: PriceSheet) -> Bool {
   is_priced(steps, (from, to, purge) => sheet.price(from, to, purge))
 }
 
-spec fn price_if_usable(
-  from: Color,
-  to: Color,
-  purge: Purge,
-  start: Str,
-  sheet: PriceSheet,
-  reserved: Set<Text>,
-) -> Cost? {
-  if may_leave(from, start, reserved) { sheet.price(from, to, purge) } else { none }
-}
-
 // The labels give the cheapest path from the start to every color, with no reserved flush.
 spec fn are_labels_from(
   start: Str,
@@ -35,12 +24,8 @@ spec fn are_labels_from(
   reserved: Set<Text>,
 ) -> Bool {
   sheet.positions.get(start) is some(at)
-    and is_sound(labels, sheet.colors, at, :production)
-    and links_are_priced(
-      labels,
-      sheet.colors,
-      (a, b, purge) => price_if_usable(a, b, purge, start, sheet, reserved),
-    )
+    and is_sound(labels, sheet.colors, at, :production, reserved)
+    and links_are_priced(labels, sheet.colors, (a, b, purge) => sheet.price(a, b, purge))
     and every end in 0..sheet.colors.size {
       is_cheapest(
         end,
@@ -48,7 +33,8 @@ spec fn are_labels_from(
         sheet.colors,
         at,
         :production,
-        (a, b, purge) => price_if_usable(a, b, purge, start, sheet, reserved),
+        reserved,
+        (a, b, purge) => sheet.price(a, b, purge),
       )
     }
 }

@@ -350,7 +350,8 @@ proof fn no_changeover_is_cheaper(
     sheet.positions[from],
     sheet.positions[to],
     :production,
-    (a, b, purge) => price_if_usable(a, b, purge, from, sheet, changeovers.reserved),
+    changeovers.reserved,
+    (a, b, purge) => sheet.price(a, b, purge),
   )
 }
 

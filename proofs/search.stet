@@ -54,20 +54,33 @@ spec fn is_linked(step: Step, labels: [Label?], colors: [Color]) -> Bool {
   any at in 0..labels.size { step_into(at, labels, colors) == step }
 }
 
-spec fn links_are_allowed(labels: [Label?], colors: [Color], booth: Booth) -> Bool {
-  every at in 0..labels.size {
+spec fn links_are_allowed(
+  labels: [Label?],
+  colors: [Color],
+  start: Int,
+  booth: Booth,
+  reserved: Set<Text>,
+) -> Bool {
+  0 <= start < colors.size and every at in 0..labels.size {
     if step_into(at, labels, colors) is some(step) {
-      step.purge == :full or may_skip_full_purge(booth, step.from, step.to)
+      may_leave(step.from, colors[start].name, reserved)
+        and (step.purge == :full or may_skip_full_purge(booth, step.from, step.to))
     }
   }
 }
 
 // What holds of the labels whatever the lookup answers.
-spec fn is_sound(labels: [Label?], colors: [Color], start: Int, booth: Booth) -> Bool {
+spec fn is_sound(
+  labels: [Label?],
+  colors: [Color],
+  start: Int,
+  booth: Booth,
+  reserved: Set<Text>,
+) -> Bool {
   labels.size == colors.size
     and is_tree(labels, start)
     and is_bounded(labels)
-    and links_are_allowed(labels, colors, booth)
+    and links_are_allowed(labels, colors, start, booth, reserved)
 }
 
 spec fn links_are_priced(
@@ -133,12 +146,16 @@ spec fn is_extended(
 spec fn settled_are_extended(
   labels: [Label?],
   colors: [Color],
+  start: Int,
   booth: Booth,
+  reserved: Set<Text>,
   cost_of: fn(Color, Color, Purge) -> Cost?,
   but: Int?,
 ) -> Bool {
-  every from in 0..labels.size {
-    if from != but and is_settled(labels, from) {
+  0 <= start < colors.size and labels.size == colors.size and every from in 0..labels.size {
+    if from != but
+        and is_settled(labels, from)
+        and may_leave(colors[from], colors[start].name, reserved) {
       is_extended(from, labels.size, labels, colors, booth, cost_of)
     }
   }
@@ -151,6 +168,7 @@ spec fn is_rival(
   start: Int,
   goal: Int,
   booth: Booth,
+  reserved: Set<Text>,
   cost_of: fn(Color, Color, Purge) -> Cost?,
 ) -> Bool {
   0 <= start < colors.size
@@ -158,6 +176,7 @@ spec fn is_rival(
     and leads(steps, colors, colors[start].name, colors[goal].name)
     and is_priced(steps, cost_of)
     and (booth == :sample_panels or purges_dark_to_light_fully(steps))
+    and every step in steps { may_leave(step.from, colors[start].name, reserved) }
 }
 
 // A path either stays among the settled colors, and costs at least as much as its end's label, or
@@ -169,11 +188,12 @@ proof fn crosses_the_frontier(
   colors: [Color],
   start: Int,
   booth: Booth,
+  reserved: Set<Text>,
   cost_of: fn(Color, Color, Purge) -> Cost?,
 ) {
   require labels.size == colors.size, has_distinct_names(colors), is_within(labels, start, 0)
-  require settled_are_extended(labels, colors, booth, cost_of, but: none)
-  require is_rival(steps, colors, start, end, booth, cost_of)
+  require settled_are_extended(labels, colors, start, booth, reserved, cost_of, but: none)
+  require is_rival(steps, colors, start, end, booth, reserved, cost_of)
   claim any at in 0..labels.size {
     is_within(labels, at, total_cost(steps)) and (at == end or not is_settled(labels, at))
   }
@@ -182,7 +202,7 @@ proof fn crosses_the_frontier(
 
   if steps.last() is some(last) and colors.find(last.from) is some(previous) {
     earlier = steps[..steps.size - 1]
-    crosses_the_frontier(earlier, previous, labels, colors, start, booth, cost_of)
+    crosses_the_frontier(earlier, previous, labels, colors, start, booth, reserved, cost_of)
   }
 }
 
@@ -193,10 +213,11 @@ spec fn is_cheapest(
   colors: [Color],
   start: Int,
   booth: Booth,
+  reserved: Set<Text>,
   cost_of: fn(Color, Color, Purge) -> Cost?,
 ) -> Bool {
   every other: List<Step> {
-    if is_rival(other, colors, start, end, booth, cost_of) {
+    if is_rival(other, colors, start, end, booth, reserved, cost_of) {
       is_within(labels, end, total_cost(other))
     }
   }
@@ -209,22 +230,23 @@ proof fn finds_the_cheapest(
   colors: [Color],
   start: Int,
   booth: Booth,
+  reserved: Set<Text>,
   cost_of: fn(Color, Color, Purge) -> Cost?,
 ) {
   require labels.size == colors.size, has_distinct_names(colors), is_within(labels, start, 0)
-  require settled_are_extended(labels, colors, booth, cost_of, but: none)
+  require settled_are_extended(labels, colors, start, booth, reserved, cost_of, but: none)
   require every at in 0..labels.size {
     if labels[at] is some(label) and not label.is_settled { is_within(labels, end, label.total) }
   }
 
-  claim is_cheapest(end, labels, colors, start, booth, cost_of)
+  claim is_cheapest(end, labels, colors, start, booth, reserved, cost_of)
 
   prove every other: List<Step> {
-    if is_rival(other, colors, start, end, booth, cost_of) {
+    if is_rival(other, colors, start, end, booth, reserved, cost_of) {
       is_within(labels, end, total_cost(other))
     }
   } by {
-    crosses_the_frontier(other, end, labels, colors, start, booth, cost_of)
+    crosses_the_frontier(other, end, labels, colors, start, booth, reserved, cost_of)
   }
 }
 
@@ -266,12 +288,22 @@ spec fn is_extended_live(
 spec fn settled_are_extended_live(
   labels: [Label?],
   colors: [Color],
+  start: Int,
   booth: Booth,
+  reserved: Set<Text>,
   but: Int?,
 ) -> Bool {
   every prices: Table {
     if fits_the_answers(prices) {
-      settled_are_extended(labels, colors, booth, (a, b, purge) => prices.get((a, b, purge)), but)
+      settled_are_extended(
+        labels,
+        colors,
+        start,
+        booth,
+        reserved,
+        (a, b, purge) => prices.get((a, b, purge)),
+        but,
+      )
     }
   }
 }
@@ -285,5 +317,13 @@ spec fn is_live_rival(
   booth: Booth,
 ) -> Bool {
   fits_the_answers(prices)
-    and is_rival(steps, colors, start, goal, booth, (a, b, purge) => prices.get((a, b, purge)))
+    and is_rival(
+      steps,
+      colors,
+      start,
+      goal,
+      booth,
+      Set(),
+      (a, b, purge) => prices.get((a, b, purge)),
+    )
 }
