@@ -13,8 +13,9 @@ part proofs/order
 
 pub type Shade = dark | light
 
-// A color is known by its name, which is compared exactly.
-pub data Color { name: Text, shade: Shade }
+// A color is known by its name. Colors that name one family are relatives, and one can follow the
+// other with no purge. Both names are compared exactly.
+pub data Color { name: Text, shade: Shade, family: Text? = none }
 
 // A full purge leaves no trace of the color before it, and a partial one may.
 pub type Purge = full | partial
@@ -22,7 +23,11 @@ pub type Purge = full | partial
 // The price of one purge, in any unit that the caller likes.
 pub type Cost = Int where it >= 0
 
-pub data Step { from: Color, to: Color, purge: Purge, cost: Cost }
+// What the operator runs at a step. Between relatives that's no purge, which costs 0. It isn't a
+// case of Purge, since a lookup is never asked about it.
+pub type StepPurge = full | partial | no
+
+pub data Step { from: Color, to: Color, purge: StepPurge, cost: Cost }
 
 // The cost is the sum of the steps' costs. It's wider than they are, so it can't overflow.
 pub data PurgePath { steps: List<Step>, cost: i128 }
@@ -63,7 +68,8 @@ pub fn Palette.new(take colors: List<Color>) -> Palette fails DuplicateColor {
 }
 
 // Returns the cheapest path between two colors, or none if there's no path. Every step from a dark
-// color to a light one is a full purge. The path from a color to itself has no steps.
+// color to a light one is a full purge, even between relatives. Any other step between relatives
+// takes no purge. The path from a color to itself has no steps.
 //
 // cost_of returns the price of one direct purge, or none if the line can't do it. It's asked for
 // each price at most once in a call, so it may read a table that's changing. If it fails, so does
@@ -80,6 +86,7 @@ pub fn Palette.cheapest_path<E>(
 
   claim if succeeds and result is some(path) { path.cost == total_cost(path.steps) }
   claim if succeeds and result is some(path) { purges_dark_to_light_fully(path.steps) }
+  claim if succeeds and result is some(path) { skips_needless_purges(path.steps, :production) }
   claim if succeeds and result is some(path) { is_priced(path.steps, cost_of) }
   claim every other: List<Step> {
     if leads(other, @colors, from, to)
@@ -103,15 +110,16 @@ pub fn Palette.cheapest_path<E>(
     }
   }
 
-  // No price is asked for twice, and none from a color to itself.
+  // No price is asked for twice, none from a color to itself, and none where no purge is needed.
   claim before ask(a, b, purge) { a != b and ask(a, b, purge) never called }
+  claim before ask(a, b, _) { not is_purge_needless(:production, a, b) }
   claim ask.calls.size <= @colors.size * (@colors.size - 1)
 
   search(@colors, @position_of(from), @position_of(to), :production, cost_of)
 }
 
-// Like cheapest_path, but a step from a dark color to a light one may be a partial purge. It's only
-// for a test booth that sprays sample panels.
+// Like cheapest_path, but a step from a dark color to a light one may be a partial purge, and takes
+// none between relatives. It's only for a test booth that sprays sample panels.
 pub restricted fn Palette.cheapest_path_for_test_booth<E>(
   self,
   from: Str,
@@ -125,6 +133,7 @@ pub restricted fn Palette.cheapest_path_for_test_booth<E>(
   }
 
   claim if succeeds and result is some(path) { path.cost == total_cost(path.steps) }
+  claim if succeeds and result is some(path) { skips_needless_purges(path.steps, :sample_panels) }
   claim if succeeds and result is some(path) { is_priced(path.steps, cost_of) }
   claim every other: List<Step> {
     if leads(other, @colors, from, to) and is_priced(other, cost_of) {
@@ -145,6 +154,7 @@ pub restricted fn Palette.cheapest_path_for_test_booth<E>(
   }
 
   claim before ask(a, b, purge) { a != b and ask(a, b, purge) never called }
+  claim before ask(a, b, _) { not is_purge_needless(:sample_panels, a, b) }
   claim ask.calls.size <= @colors.size * (@colors.size - 1)
 
   search(@colors, @position_of(from), @position_of(to), :sample_panels, cost_of)
@@ -163,6 +173,11 @@ claim never uses label_colors except [search, PriceSheet.labels_from]
 
 fn may_skip_full_purge(booth: Booth, from: Color, to: Color) -> Bool {
   booth == :sample_panels or from.shade == :light or to.shade == :dark
+}
+
+// A trace of a dark color shows in a light one, even if the two are relatives.
+fn may_skip_purge(booth: Booth, from: Color, to: Color) -> Bool {
+  from.family is not none and from.family == to.family and may_skip_full_purge(booth, from, to)
 }
 
 // The claims above are written in these terms.
@@ -198,18 +213,53 @@ pub spec fn purges_dark_to_light_fully(steps: [Step]) -> Bool {
   }
 }
 
-pub spec fn is_priced(steps: [Step], cost_of: fn(Color, Color, Purge) -> Cost?) -> Bool {
-  every step in steps { cost_of(step.from, step.to, step.purge) == step.cost }
+spec fn are_relatives(a: Color, b: Color) -> Bool {
+  a.family is some(ours) and b.family is some(theirs) and ours == theirs
 }
 
-// The lookup gave each step's price during this call.
+spec fn is_purge_needless(booth: Booth, from: Color, to: Color) -> Bool {
+  are_relatives(from, to)
+    and not (booth == :production and from.shade == :dark and to.shade == :light)
+}
+
+// A step takes no purge exactly when it needs none, whatever a purge would have cost.
+spec fn skips_needless_purges(steps: [Step], booth: Booth) -> Bool {
+  every step in steps {
+    (step.purge == :no) == is_purge_needless(booth, step.from, step.to)
+  }
+}
+
+// Each step is a purge at the lookup's price, or a free change between relatives.
+pub spec fn is_priced(steps: [Step], cost_of: fn(Color, Color, Purge) -> Cost?) -> Bool {
+  every step in steps { is_step_priced(step, cost_of) }
+}
+
+spec fn is_step_priced(step: Step, cost_of: fn(Color, Color, Purge) -> Cost?) -> Bool {
+  match step.purge {
+    :full => cost_of(step.from, step.to, :full) == step.cost
+    :partial => cost_of(step.from, step.to, :partial) == step.cost
+    :no => is_free_change(step)
+  }
+}
+
+spec fn is_free_change(step: Step) -> Bool { are_relatives(step.from, step.to) and step.cost == 0 }
+
+// The lookup gave each purge's price during this call.
 spec fn is_as_quoted(steps: [Step]) -> Bool {
   every step in steps { was_quoted(step) }
 }
 
 spec fn was_quoted(step: Step) -> Bool {
-  any ask(from, to, purge) returned answer {
-    from == step.from and to == step.to and purge == step.purge and answer == step.cost
+  match step.purge {
+    :full => was_quoted_for(step, :full)
+    :partial => was_quoted_for(step, :partial)
+    :no => is_free_change(step)
+  }
+}
+
+spec fn was_quoted_for(step: Step, purge: Purge) -> Bool {
+  any ask(from, to, kind) returned answer {
+    from == step.from and to == step.to and kind == purge and answer == step.cost
   }
 }
 

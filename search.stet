@@ -4,7 +4,7 @@
 part of purgepath
 
 // The last step of a path. `previous` is the position of the color that it leaves.
-type Link { previous: Size, purge: Purge, cost: Cost }
+type Link { previous: Size, purge: StepPurge, cost: Cost }
 
 // The cheapest path to one color that's been found so far. Only the start's has no link. Once a
 // label is settled, no path is cheaper, and it never changes.
@@ -23,6 +23,7 @@ fn search<E>(
       and never_returns(path.steps)
       and path.cost == total_cost(path.steps)
       and (booth == :sample_panels or purges_dark_to_light_fully(path.steps))
+      and skips_needless_purges(path.steps, booth)
   }
 
   claim if succeeds and result is some(path) { is_priced(path.steps, cost_of) }
@@ -42,6 +43,7 @@ fn search<E>(
   }
 
   claim before ask(a, b, purge) { a != b and ask(a, b, purge) never called }
+  claim before ask(a, b, _) { not is_purge_needless(booth, a, b) }
   claim ask.calls.size <= colors.size * (colors.size - 1)
 
   path_between(start, goal, colors, label_colors(colors, start, goal, booth, Set(), cost_of))
@@ -85,6 +87,7 @@ fn label_colors<E>(
   }
 
   claim before ask(a, b, purge) { a != b and ask(a, b, purge) never called }
+  claim before ask(a, b, _) { not is_purge_needless(booth, a, b) }
   claim ask.calls.size <= colors.size * (colors.size - 1)
 
   var labels = List<Label?>.filled(colors.size, none)
@@ -130,7 +133,7 @@ fn label_colors<E>(
       prove ask.calls.size + 2 <= lookups_for(settled_before + 1, colors.size)
       prove lookups_for(settled_before + 1, colors.size) <= colors.size * (colors.size - 1)
 
-      (purge, cost) = cheaper_purge(colors[at], color, booth, cost_of) else continue
+      (purge, cost) = cheapest_step(colors[at], color, booth, cost_of) else continue
       total = label.total + cost
 
       // A tie keeps the earlier path, so a flush color is only used if it saves something.
@@ -204,13 +207,16 @@ fn nearest_unsettled(labels: [Label?]) -> (Size, Label)? {
   nearest
 }
 
-// The cheaper of the direct purges that are allowed. At the same price, the full one is cleaner.
-fn cheaper_purge<E>(
+// No purge if none is needed, and otherwise the cheaper of the direct purges that are allowed. At
+// the same price, the full one is cleaner.
+fn cheapest_step<E>(
   from: Color,
   to: Color,
   booth: Booth,
   cost_of: readonly fn(Color, Color, Purge) -> Cost? fails E,
-) -> (Purge, Cost)? fails E {
+) -> (StepPurge, Cost)? fails E {
+  if may_skip_purge(booth, from, to) { return (:no, 0) }
+
   full = ask(from, to, :full, cost_of)
   partial = if may_skip_full_purge(booth, from, to) {
     ask(from, to, :partial, cost_of)

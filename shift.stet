@@ -92,10 +92,10 @@ pub fn Palette.plan_shift<E>(
   }
 
   prove every step: Step {
-    if sheet.price(step.from, step.to, step.purge) == step.cost
+    if is_step_priced(step, (from, to, purge) => sheet.price(from, to, purge))
         and @colors.has(step.from)
         and @colors.has(step.to) {
-      was_answered(step.from, step.to, step.purge, step.cost)
+      was_step_answered(step)
     }
   }
 
@@ -318,14 +318,22 @@ pub spec fn every_changeover(plan: ShiftPlan, holds: fn([Step]) -> Bool) -> Bool
     and if plan.closing is some(path) { holds(path.steps) }
 }
 
-// The lookup gave each step's price during this call.
+// The lookup gave each purge's price during this call.
 spec fn is_plan_as_quoted(plan: ShiftPlan) -> Bool {
   (every planned in plan.jobs { were_answered(planned.changeover.steps) })
     and if plan.closing is some(path) { were_answered(path.steps) }
 }
 
 spec fn were_answered(steps: [Step]) -> Bool {
-  every step in steps { was_answered(step.from, step.to, step.purge, step.cost) }
+  every step in steps { was_step_answered(step) }
+}
+
+spec fn was_step_answered(step: Step) -> Bool {
+  match step.purge {
+    :full => was_answered(step.from, step.to, :full, step.cost)
+    :partial => was_answered(step.from, step.to, :partial, step.cost)
+    :no => is_free_change(step)
+  }
 }
 
 spec fn was_answered(from: Color, to: Color, purge: Purge, price: Cost?) -> Bool {

@@ -65,6 +65,7 @@ spec fn links_are_allowed(
     if step_into(at, labels, colors) is some(step) {
       may_leave(step.from, colors[start].name, reserved)
         and (step.purge == :full or may_skip_full_purge(booth, step.from, step.to))
+        and (step.purge == :no) == is_purge_needless(booth, step.from, step.to)
     }
   }
 }
@@ -89,9 +90,7 @@ spec fn links_are_priced(
   cost_of: fn(Color, Color, Purge) -> Cost?,
 ) -> Bool {
   every at in 0..labels.size {
-    if step_into(at, labels, colors) is some(step) {
-      cost_of(step.from, step.to, step.purge) == step.cost
-    }
+    if step_into(at, labels, colors) is some(step) { is_step_priced(step, cost_of) }
   }
 }
 
@@ -123,7 +122,7 @@ spec fn is_frontier(labels: [Label?], total: Int) -> Bool {
   }
 }
 
-// No purge out of one color would improve the label of any of the first `count` colors.
+// No step out of one color would improve the label of any of the first `count` colors.
 spec fn is_extended(
   from: Int,
   count: Int,
@@ -133,9 +132,12 @@ spec fn is_extended(
   cost_of: fn(Color, Color, Purge) -> Cost?,
 ) -> Bool {
   0 <= from < colors.size and count <= colors.size and every to in 0..count {
-    (if cost_of(colors[from], colors[to], :full) is some(cost) {
-      is_within(labels, to, total_at(labels, from) + cost)
+    (if is_purge_needless(booth, colors[from], colors[to]) {
+      is_within(labels, to, total_at(labels, from))
     })
+      and (if cost_of(colors[from], colors[to], :full) is some(cost) {
+        is_within(labels, to, total_at(labels, from) + cost)
+      })
       and (if may_skip_full_purge(booth, colors[from], colors[to])
           and cost_of(colors[from], colors[to], :partial) is some(cost) {
             is_within(labels, to, total_at(labels, from) + cost)

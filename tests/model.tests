@@ -1,6 +1,6 @@
-// Compares the package with a model that tries every path, as SPEC.md words the rules.
+// Compares the package with a model that tries every path, as SPEC.md and NOTES.md word the rules.
 
-import purgepath { Color, Cost, Palette, Purge, PurgePath, Step }
+import purgepath { Color, Cost, Palette, Purge, PurgePath, Step, StepPurge }
 import random
 
 type Table = Map<(Text, Text, Purge), Cost>
@@ -9,17 +9,24 @@ fn price(table: Table, from: Color, to: Color, purge: Purge) -> Cost? {
   table.get((from.name, to.name, purge))
 }
 
-fn leaves_a_trace(from: Color, to: Color, purge: Purge) -> Bool {
+fn leaves_a_trace(from: Color, to: Color, purge: StepPurge) -> Bool {
   from.shade == :dark and to.shade == :light and purge != :full
 }
 
 data Shop { colors: List<Color>, prices: Table, is_test_booth: Bool }
 
-// The cost of every direct purge that the shop may use between two colors.
+// The cost of one kind of step between two colors, or none if the shop can't take it.
+fn Shop.step_cost(self, from: Color, to: Color, purge: StepPurge) -> Cost? {
+  if leaves_a_trace(from, to, purge) and not @is_test_booth { return none }
+  match purge {
+    :full => price(@prices, from, to, :full)
+    :partial => price(@prices, from, to, :partial)
+    :no => if (try from.family) == (try to.family) { 0 } else { none }
+  }
+}
+
 fn Shop.direct_costs(self, from: Color, to: Color) -> List<Cost> {
-  Purge.all
-    .filter(purge => @is_test_booth or not leaves_a_trace(from, to, purge))
-    .filter_map(purge => price(@prices, from, to, purge))
+  StepPurge.all.filter_map(purge => @step_cost(from, to, purge))
 }
 
 // The cost of every path that avoids the colors that have been visited.
@@ -56,8 +63,9 @@ fn Shop.expect_agreement(self, from: Color, to: Color) {
   var visited: List<Color> = [from], total: i128 = 0
   for step in path.steps {
     expect step.from == visited.last() and @colors.has(step.to) and not visited.has(step.to)
-    expect price(@prices, step.from, step.to, step.purge) == step.cost
-    expect step.purge == :full or price(@prices, step.from, step.to, :full) != step.cost
+    expect @step_cost(step.from, step.to, step.purge) == step.cost
+    expect step.purge == :no or @step_cost(step.from, step.to, :no) is none
+    expect step.purge != :partial or price(@prices, step.from, step.to, :full) != step.cost
     expect @is_test_booth or not leaves_a_trace(step.from, step.to, step.purge)
     visited.push(step.to)
     total += step.cost
@@ -67,7 +75,7 @@ fn Shop.expect_agreement(self, from: Color, to: Color) {
   @expect_every_flush_to_pay(path.steps)
 }
 
-// No run of steps could be replaced by one direct purge that costs the same.
+// No run of steps could be replaced by one direct step that costs the same.
 fn Shop.expect_every_flush_to_pay(self, steps: [Step]) {
   for last in 0..steps.size {
     var total: i128 = steps[last].cost
@@ -83,10 +91,12 @@ test "every pair of colors gets what trying every path would find" (
   seed: u32,
   is_test_booth: Bool,
 ) {
+  families = each(List<Text>(), ["whites", "Whites", ""])
   var rng = random.new(seed), prices = Table()
   colors = List.filled_by(1 + rng.below(5), i => Color {
     name: "color {i}",
     shade: if rng.below(2) == 0 { :dark } else { :light },
+    family: families.get(rng.below(4)),
   })
 
   percent_listed = 15 + rng.below(70)
