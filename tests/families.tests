@@ -1,6 +1,6 @@
 // Changes between colors of one family, worked out by hand, most of them by the owner.
 
-import purgepath { Color, Cost, Palette, Purge, PurgePath }
+import purgepath { Color, Cost, Job, Palette, Purge, PurgePath, Shift, TooManyColors }
 
 fn colors() -> List<Color> {
   [
@@ -113,4 +113,58 @@ fn look_up_strictly(from: Color, to: Color, purge: Purge) -> Cost? {
 test "a path asks for no price between relatives" {
   expect shop().cheapest_path("black", "white", look_up_strictly)?.cost == 40
   expect shop().cheapest_path_for_test_booth("black", "white", look_up_strictly)?.cost == 40
+}
+
+test "a shift runs relatives one after the other" {
+  booked = [("A", "jet"), ("B", "gray"), ("C", "white"), ("D", "black"), ("E", "ivory")]
+  jobs = booked.map(((name, color)) => Job { name, color, wave: 1 })
+  plan = shop().plan_shift(Shift { start: "white", jobs }, look_up) else panic("no plan")
+  expect plan.cost == 13
+  expect plan.jobs.map(planned => "{planned.job.name}: {describe(planned.changeover)}") == [
+    "C:  = 0",
+    "E: no purge to ivory 0 = 0",
+    "B: no purge to white 0, partial purge to gray 5 = 5",
+    "A: partial purge to jet 8 = 8",
+    "D: no purge to black 0 = 0",
+  ]
+}
+
+// The changeover of a shift that has one job.
+fn changeover(palette: Palette, from: Str, to: Str, reserved: List<Text>) -> Text {
+  shift = Shift { start: from, jobs: [Job { name: "A", color: to, wave: 1 }], reserved }
+  describe(palette.plan_shift(shift, look_up)?.jobs[0].changeover)
+}
+
+test "a reserved relative is never passed through" {
+  expect changeover(shop(), "black", "white", ["jet"])
+    == "full purge to gray 40, partial purge to ivory 10, no purge to white 0 = 50"
+  expect changeover(shop(), "black", "white", ["jet", "ivory"])
+    == "full purge to gray 40, partial purge to white 12 = 52"
+}
+
+test "a reserved color may begin or end a step with no purge" {
+  expect changeover(shop(), "jet", "black", ["jet", "black"]) == "no purge to black 0 = 0"
+
+  shift = Shift { start: "white", jobs: [], closing: "cream", reserved: ["white", "cream"] }
+  expect describe(shop().plan_shift(shift, look_up)?.closing) == "no purge to cream 0 = 0"
+}
+
+test "a shift takes a full purge from dark to light, even within a family" {
+  palette = shop_with(["gray"], "blacks")
+  expect changeover(palette, "jet", "gray", []) == "full purge to gray 30 = 30"
+  expect changeover(palette, "gray", "jet", []) == "no purge to jet 0 = 0"
+}
+
+test "relatives count as different colors toward a wave's limit" {
+  palette =
+    Palette.new(List.filled_by(17, i => Color { name: "{i}", shade: :light, family: "tints" }))
+  var jobs = List.filled_by(17, i => Job { name: "job {i}", color: "{i}", wave: 4 })
+  expect palette.plan_shift(Shift { start: "0", jobs }, (_, _, _) => none) fails TooManyColors {
+    wave: 4,
+  }
+
+  jobs[0].wave = 5
+  found = palette.plan_shift(Shift { start: "0", jobs }, (_, _, _) => none)
+  expect found?.jobs.map(planned => planned.job) == jobs[1..] + [jobs[0]]
+  expect found?.cost == 0
 }

@@ -8,11 +8,13 @@ type Table = Map<(Text, Text, Purge), Cost>
 
 data Shop { palette: Palette, prices: Table, shift: Shift }
 
+// A reserved color is taken out of the palette, unless the changeover starts or ends there.
 fn Shop.changeover(self, from: Str, to: Str) -> PurgePath? {
-  @palette.cheapest_path(from, to, (a, b, purge) => {
-    is_barred = b.name != to and @shift.reserved.has(b.name)
-    if is_barred { none } else { @prices.get((a.name, b.name, purge)) }
+  usable = @palette.colors.filter(color => {
+    color.name == from or color.name == to or not @shift.reserved.has(color.name)
   })
+
+  Palette.new(usable).cheapest_path(from, to, (a, b, purge) => @prices.get((a.name, b.name, purge)))
 }
 
 fn is_same_batch(a: Job, b: Job) -> Bool { a.wave == b.wave and a.color == b.color }
@@ -100,10 +102,12 @@ fn draw_shift(edit rng: random.Rng, colors: [Color]) -> Shift {
 }
 
 test "a shift gets the plan that trying every order would find" (seed: u32) {
+  families = each(List<Text>(), ["whites", "Whites", ""])
   var rng = random.new(seed)
   colors = List.filled_by(1 + rng.below(6), i => Color {
     name: "color {i}",
     shade: if rng.below(2) == 0 { :dark } else { :light },
+    family: families.get(rng.below(4)),
   })
 
   prices = draw_prices(edit rng, colors)
