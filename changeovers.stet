@@ -28,6 +28,7 @@ fn ask_for_all<E>(
   claim if succeeds { are_rows_of(result, colors, cost_of) }
   claim if succeeds { are_rows_as_quoted(result, colors) }
   claim before ask_for_shift(a, b, purge) { a != b and ask_for_shift(a, b, purge) never called }
+  claim before ask_for_shift(a, b, _) { not is_purge_needless(:production, a, b) }
   claim ask_for_shift.calls.size <= 2 * colors.size * (colors.size - 1)
   claim if succeeds {
     result.size == colors.size and every row in result { row.size == colors.size }
@@ -65,7 +66,10 @@ fn quote_for<E>(
   to: Color,
   cost_of: readonly fn(Color, Color, Purge) -> Cost? fails E,
 ) -> Quote fails E {
-  if from == to { return Quote { full: none, partial: none } }
+  if from == to or may_skip_purge(:production, from, to) {
+    return Quote { full: none, partial: none }
+  }
+
   full = ask_for_shift(from, to, :full, cost_of)
   if not may_skip_full_purge(:production, from, to) { return Quote { full, partial: none } }
   Quote { full, partial: ask_for_shift(from, to, :partial, cost_of) }
@@ -132,6 +136,7 @@ fn Changeovers.path(self, from: Str, to: Str) -> PurgePath? {
     leads(path.steps, @sheet.colors, from, to)
       and never_returns(path.steps)
       and purges_dark_to_light_fully(path.steps)
+      and skips_needless_purges(path.steps, :production)
       and path.cost == total_cost(path.steps)
   }
 

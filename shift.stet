@@ -50,6 +50,10 @@ pub fn Palette.plan_shift<E>(
   claim if succeeds and result is some(plan) { keeps_the_rules(plan, shift, @colors) }
   claim if succeeds and result is some(plan) { plan.cost == total_of(plan) }
   claim if succeeds and result is some(plan) {
+    every_changeover(plan, steps => skips_needless_purges(steps, :production))
+  }
+
+  claim if succeeds and result is some(plan) {
     every_changeover(plan, steps => is_priced(steps, cost_of))
   }
 
@@ -74,6 +78,7 @@ pub fn Palette.plan_shift<E>(
   }
 
   claim before ask_for_shift(a, b, purge) { a != b and ask_for_shift(a, b, purge) never called }
+  claim before ask_for_shift(a, b, _) { not is_purge_needless(:production, a, b) }
   claim ask_for_shift.calls.size <= 2 * @colors.size * (@colors.size - 1)
 
   positions = positions_of(@colors)
@@ -105,7 +110,10 @@ pub fn Palette.plan_shift<E>(
 fn cheapest_plan(waves: [Wave], shift: Shift, take sheet: PriceSheet) -> ShiftPlan? {
   proved require are_waves_of(waves, shift.jobs)
   claim if result is some(plan) {
-    is_rival_plan(plan, shift, old sheet) and plan.cost == total_of(plan)
+    keeps_the_rules(plan, shift, old sheet.colors)
+      and every_changeover(plan, steps => is_on_sheet(steps, old sheet))
+      and every_changeover(plan, steps => skips_needless_purges(steps, :production))
+      and plan.cost == total_of(plan)
   }
 
   claim every other: ShiftPlan {
@@ -206,6 +214,7 @@ fn plan_in_order(order: [Job], shift: Shift, changeovers: Changeovers) -> ShiftP
   claim if result is some(plan) { can_be_run(plan, shift, changeovers.sheet.colors) }
   claim if result is some(plan) {
     every_changeover(plan, steps => is_on_sheet(steps, changeovers.sheet))
+      and every_changeover(plan, steps => skips_needless_purges(steps, :production))
   }
 
   var jobs = List<PlannedJob>(), cost: i128 = 0, in_line: Str = shift.start
@@ -223,6 +232,7 @@ fn plan_in_order(order: [Job], shift: Shift, changeovers: Changeovers) -> ShiftP
           changeovers.sheet.colors,
         )
         and is_on_sheet(planned.changeover.steps, changeovers.sheet)
+        and skips_needless_purges(planned.changeover.steps, :production)
     }
 
     proof is_stuck_for_good(order, at + 1, shift, changeovers)

@@ -16,6 +16,10 @@ spec fn is_on_sheet(steps: [Step], sheet: PriceSheet) -> Bool {
   is_priced(steps, (from, to, purge) => sheet.price(from, to, purge))
 }
 
+spec fn is_on_sheet_where_needed(steps: [Step], sheet: PriceSheet) -> Bool {
+  is_priced_where_needed(steps, :production, (from, to, purge) => sheet.price(from, to, purge))
+}
+
 // The labels give the cheapest path from the start to every color, with no reserved flush.
 spec fn are_labels_from(
   start: Str,
@@ -56,7 +60,9 @@ spec fn changeover_cost(from: Str, to: Str, changeovers: Changeovers) -> Int? {
 // The sheet has the lookup's prices, for each purge that a path could use.
 
 spec fn is_usable(from: Color, to: Color, purge: Purge) -> Bool {
-  from != to and (purge == :full or may_skip_full_purge(:production, from, to))
+  from != to
+    and not is_purge_needless(:production, from, to)
+    and (purge == :full or may_skip_full_purge(:production, from, to))
 }
 
 spec fn is_row_of(
@@ -106,6 +112,16 @@ spec fn are_rows_as_quoted(rows: [List<Quote>], colors: [Color]) -> Bool {
   rows.size <= colors.size and every at, row in rows { is_row_as_quoted(row, colors[at], colors) }
 }
 
+// The sheet only differs from the table in leaving out the purges that aren't needed.
+spec fn is_priced_alike(
+  steps: [Step],
+  sheet: PriceSheet,
+  cost_of: fn(Color, Color, Purge) -> Cost?,
+) -> Bool {
+  (if is_on_sheet(steps, sheet) { is_priced(steps, cost_of) })
+    and if is_priced(steps, cost_of) { is_on_sheet_where_needed(steps, sheet) }
+}
+
 spec fn prices_alike(
   sheet: PriceSheet,
   shift: Shift,
@@ -113,8 +129,7 @@ spec fn prices_alike(
 ) -> Bool {
   every plan: ShiftPlan {
     if can_be_run(plan, shift, sheet.colors) {
-      every_changeover(plan, steps => is_on_sheet(steps, sheet))
-        == every_changeover(plan, steps => is_priced(steps, cost_of))
+      every_changeover(plan, steps => is_priced_alike(steps, sheet, cost_of))
     }
   }
 }
@@ -130,12 +145,11 @@ proof fn prices_plans_alike(
 
   prove every plan: ShiftPlan {
     if can_be_run(plan, shift, sheet.colors) {
-      every_changeover(plan, steps => is_on_sheet(steps, sheet))
-        == every_changeover(plan, steps => is_priced(steps, cost_of))
+      every_changeover(plan, steps => is_priced_alike(steps, sheet, cost_of))
     }
   } by {
     prove every at, planned in plan.jobs {
-      is_on_sheet(planned.changeover.steps, sheet) == is_priced(planned.changeover.steps, cost_of)
+      is_priced_alike(planned.changeover.steps, sheet, cost_of)
     } by {
       prices_paths_alike(
         planned.changeover,
@@ -159,5 +173,5 @@ proof fn prices_paths_alike(
 ) {
   require are_rows_of(sheet.rows, sheet.colors, cost_of),
     is_changeover(path, from, to, shift, sheet.colors)
-  claim is_on_sheet(path.steps, sheet) == is_priced(path.steps, cost_of)
+  claim is_priced_alike(path.steps, sheet, cost_of)
 }

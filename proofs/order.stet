@@ -256,7 +256,7 @@ spec fn looks_past(at: Int, outlook: Outlook) -> Bool {
 // A plan that keeps the rules, at the sheet's prices.
 spec fn is_rival_plan(plan: ShiftPlan, shift: Shift, sheet: PriceSheet) -> Bool {
   keeps_the_rules(plan, shift, sheet.colors)
-    and every_changeover(plan, steps => is_on_sheet(steps, sheet))
+    and every_changeover(plan, steps => is_on_sheet_where_needed(steps, sheet))
 }
 
 spec fn is_sound_outlook(outlook: Outlook) -> Bool {
@@ -339,7 +339,7 @@ proof fn no_changeover_is_cheaper(
 ) {
   require is_for(changeovers, shift), changeovers.labels.has(from)
   require is_changeover(path, from, to, shift, changeovers.sheet.colors),
-    is_on_sheet(path.steps, changeovers.sheet)
+    is_on_sheet_where_needed(path.steps, changeovers.sheet)
   claim is_at_most(changeover_cost(from, to, changeovers), total_cost(path.steps))
 
   sheet = changeovers.sheet

@@ -163,6 +163,18 @@ spec fn settled_are_extended(
   }
 }
 
+// Where no purge is needed, a rival's step may have any cost, since none is less than 0. So a rival
+// may purge there, though that price is never asked for.
+spec fn is_priced_where_needed(
+  steps: [Step],
+  booth: Booth,
+  cost_of: fn(Color, Color, Purge) -> Cost?,
+) -> Bool {
+  every step in steps {
+    is_purge_needless(booth, step.from, step.to) or is_step_priced(step, cost_of)
+  }
+}
+
 // A path in the table that the booth could take in place of the search's answer.
 spec fn is_rival(
   steps: [Step],
@@ -176,7 +188,7 @@ spec fn is_rival(
   0 <= start < colors.size
     and 0 <= goal < colors.size
     and leads(steps, colors, colors[start].name, colors[goal].name)
-    and is_priced(steps, cost_of)
+    and is_priced_where_needed(steps, booth, cost_of)
     and (booth == :sample_panels or purges_dark_to_light_fully(steps))
     and every step in steps { may_leave(step.from, colors[start].name, reserved) }
 }

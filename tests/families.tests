@@ -168,3 +168,8 @@ test "relatives count as different colors toward a wave's limit" {
   expect found?.jobs.map(planned => planned.job) == jobs[1..] + [jobs[0]]
   expect found?.cost == 0
 }
+
+test "a shift asks for no price between relatives" {
+  shift = Shift { start: "black", jobs: [], closing: "white" }
+  expect shop().plan_shift(shift, look_up_strictly)?.cost == 40
+}
