@@ -1,7 +1,8 @@
 # purgepath
 A Stet package that chooses the cheapest way to purge a paint line from one color to the next. It
 goes through flush colors when that costs less, and uses a full purge for every step from a dark
-color to a light one. It can also [plan a whole shift](#planning-a-shift) in its cheapest order.
+color to a light one. It skips the purge between [colors of one family](#families), and can also
+[plan a whole shift](#planning-a-shift) in its cheapest order.
 
 Add it to your project with `stet add DIR paint/purgepath`, where DIR is this folder.
 
@@ -48,11 +49,74 @@ demo/main.stet is a longer program, which reads its prices through a port. Build
 |-|-|
 | `Palette.new(colors)` | Makes a palette. It fails with `DuplicateColor` if a name is listed twice. |
 | `palette.cheapest_path(from, to, cost_of)` | Returns the path's `steps` and `cost`, or none if `to` can't be reached. It fails with `UnknownColor` if a name isn't in the palette. |
-| `palette.cheapest_path_for_test_booth(from, to, cost_of)` | The same, but a dark-to-light step may be a partial purge, so **the dark color can show**. |
+| `palette.cheapest_path_for_test_booth(from, to, cost_of)` | The same, but a dark-to-light step may be a partial purge, or no purge within a family, so **the dark color can show**. |
 | `palette.plan_shift(shift, cost_of)` | Returns the shift's `jobs` in running order, its `closing` changeover and its `cost`, or none if no order can be run. It has no test-booth form. |
 
 The test-booth function is marked as an opt-out. To keep it out of a production program, put
 `nobody may use other opt-outs` in that program's limits, in its package.stet.
+
+## Families
+A color may name its `family`, such as the base paint that it's a tint of. A change between two
+colors of one family is a step whose `purge` is `:no`, and it costs 0.
+
+```stet
+import paint/purgepath { Color, Cost, Palette, Purge }
+
+fn cost_of(from: Color, to: Color, purge: Purge) -> Cost? {
+  match (from.name[..], to.name[..], purge) {
+    ("black", "gray", :full) => 40
+    ("jet", "gray", :full) => 30
+    ("gray", "ivory", :partial) => 10
+    ("gray", "white", :partial) => 12
+    else => none  // Relatives need no price.
+  }
+}
+
+fn main() {
+  palette = Palette.new([
+    Color { name: "black", shade: :dark, family: "blacks" },
+    Color { name: "jet", shade: :dark, family: "blacks" },
+    Color { name: "gray", shade: :light },
+    Color { name: "ivory", shade: :light, family: "whites" },
+    Color { name: "white", shade: :light, family: "whites" },
+  ])
+
+  path = palette.cheapest_path("black", "white", cost_of) else {
+    Console.print("white can't be reached")
+    return
+  }
+
+  for step in path.steps {
+    Console.print(match step.purge {
+      :full | :partial => "{step.purge.name} purge to {step.to.name}, {step.cost}"
+      :no => "load {step.to.name} with no purge"
+    })
+  }
+
+  Console.print("total {path.cost}")
+}
+```
+
+That prints:
+
+    load jet with no purge
+    full purge to gray, 30
+    partial purge to ivory, 10
+    load white with no purge
+    total 40
+
+- It works in either direction, in both path calls and in a shift. It's chosen over any purge
+  between the same two colors, so the lookup isn't asked for their prices.
+- **A dark color still takes a full purge before a light one, even in its own family,** so that
+  step needs a price. Only the test-booth function skips it.
+- A color that's passed through, like jet above, is a flush color. It's used only if it saves
+  something, and never if a shift reserves it.
+- Family names are compared exactly, and a color that names none has no relatives.
+- Relatives are still different colors, also for a wave's limit of 16.
+
+A lookup is still given a `Purge`, which is `:full` or `:partial`. A step's `purge` is a `StepPurge`,
+so code that matches on it needs an arm for `:no`, and can't pass it on as a `Purge`. A pattern that
+lists all of a `Color`'s fields has to list `family` too, or end with `..`.
 
 ## Planning a shift
 Give the color that's now in the line, and the jobs in booked order. Each job has a wave, such as

@@ -21,5 +21,5 @@ for example in $(seq "$(grep -c '^```stet$' "$package/README.md")"); do
   diff "$scratch/shown" "$scratch/printed"
 done
 
-# One example is of a path, and one is of a shift.
-test "$example" -eq 2
+# One example is of a path, one is of a family, and one is of a shift.
+test "$example" -eq 3
