@@ -15,6 +15,7 @@ pub fn plan_job(palette: Palette, from: Str, to: Str, prices: Table) -> PurgePat
   claim terminates
   claim succeeds == (has_color(palette, from) and has_color(palette, to))
   claim if succeeds and result is some(path) { leaves_no_dark_trace(path.steps) }
+  claim if succeeds and result is some(path) { mixes_only_relatives(path.steps) }
 
   palette.cheapest_path(from, to, (a, b, purge) => prices.get((a, b, purge)))
 }
@@ -23,6 +24,7 @@ pub fn plan_sample(palette: Palette, from: Str, to: Str, prices: Table) -> Purge
   claim never panics
   claim terminates
   claim succeeds == (has_color(palette, from) and has_color(palette, to))
+  claim if succeeds and result is some(path) { mixes_only_relatives(path.steps) }
 
   palette.cheapest_path_for_test_booth(from, to, (a, b, purge) => prices.get((a, b, purge)))
 }
@@ -46,6 +48,7 @@ pub fn plan_live_job(palette: Palette, from: Str, to: Str) -> PurgePath? {
   }
 
   claim if succeeds and result is some(path) { is_well_formed(path, palette, from, to) }
+  claim if succeeds and result is some(path) { mixes_only_relatives(path.steps) }
   claim if succeeds and result is some(path) {
     purges_dark_to_light_fully(path.steps) and leaves_no_dark_trace(path.steps)
   }
@@ -70,6 +73,7 @@ pub fn plan_live_sample(palette: Palette, from: Str, to: Str) -> PurgePath? {
   }
 
   claim if succeeds and result is some(path) { is_well_formed(path, palette, from, to) }
+  claim if succeeds and result is some(path) { mixes_only_relatives(path.steps) }
   claim LivePrices.quote.calls.size == purgepath.ask.calls.size
   claim before LivePrices.quote { LivePrices.quote never failed }
 
@@ -100,6 +104,7 @@ pub fn plan_slow_job(palette: Palette, from: Str, to: Str) -> PurgePath? {
   }
 
   claim if succeeds and result is some(path) { is_well_formed(path, palette, from, to) }
+  claim if succeeds and result is some(path) { mixes_only_relatives(path.steps) }
   claim if succeeds and result is some(path) {
     purges_dark_to_light_fully(path.steps) and leaves_no_dark_trace(path.steps)
   }
@@ -120,6 +125,7 @@ pub fn plan_slow_sample(palette: Palette, from: Str, to: Str) -> PurgePath? {
   }
 
   claim if succeeds and result is some(path) { is_well_formed(path, palette, from, to) }
+  claim if succeeds and result is some(path) { mixes_only_relatives(path.steps) }
   claim SlowPrices.quote.calls.size == purgepath.ask.calls.size
   claim before wait_for_quote { wait_for_quote never failed }
 
@@ -129,6 +135,7 @@ pub fn plan_slow_sample(palette: Palette, from: Str, to: Str) -> PurgePath? {
 pub fn plan_shift(palette: Palette, shift: Shift, prices: Table) -> ShiftPlan? {
   claim terminates
   claim succeeds == is_acceptable(shift, palette.colors)
+  claim if succeeds and result is some(plan) { every_changeover(plan, mixes_only_relatives) }
   claim if succeeds and result is some(plan) { is_safe(plan, shift) } by {
     if result is some(plan) { does_no_harm(plan, shift, palette.colors) }
   }
@@ -143,6 +150,7 @@ pub fn plan_live_shift(palette: Palette, shift: Shift) -> ShiftPlan? {
   claim if fails UnknownColor { name } { is_given(name, shift) and not has_color(palette, name) }
   claim if fails DuplicateJob { name } { is_booked_twice(name, shift.jobs) }
   claim if fails TooManyColors { wave } { has_over_16_colors(wave, shift.jobs) }
+  claim if succeeds and result is some(plan) { every_changeover(plan, mixes_only_relatives) }
   claim if succeeds and result is some(plan) { is_safe(plan, shift) } by {
     if result is some(plan) { does_no_harm(plan, shift, palette.colors) }
   }
@@ -159,6 +167,7 @@ pub fn plan_slow_shift(palette: Palette, shift: Shift) -> ShiftPlan? {
   claim if fails UnknownColor { name } { is_given(name, shift) and not has_color(palette, name) }
   claim if fails DuplicateJob { name } { is_booked_twice(name, shift.jobs) }
   claim if fails TooManyColors { wave } { has_over_16_colors(wave, shift.jobs) }
+  claim if succeeds and result is some(plan) { every_changeover(plan, mixes_only_relatives) }
   claim if succeeds and result is some(plan) { is_safe(plan, shift) } by {
     if result is some(plan) { does_no_harm(plan, shift, palette.colors) }
   }
@@ -223,6 +232,16 @@ spec fn leaves_no_dark_trace(steps: [Step]) -> Bool {
       if steps[first].from.shade == :dark and steps[last].to.shade == :light {
         any between in first..=last { steps[between].purge == :full }
       }
+    }
+  }
+}
+
+// The harms of a skipped purge: paint that's loaded straight onto an unrelated one, and a charge
+// for work that wasn't done.
+spec fn mixes_only_relatives(steps: [Step]) -> Bool {
+  every step in steps {
+    if step.purge != :full and step.purge != :partial {
+      step.from.family is some(family) and step.to.family == family and step.cost == 0
     }
   }
 }

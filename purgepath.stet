@@ -222,10 +222,17 @@ spec fn is_purge_needless(booth: Booth, from: Color, to: Color) -> Bool {
     and not (booth == :production and from.shade == :dark and to.shade == :light)
 }
 
-// A step takes no purge exactly when it needs none, whatever a purge would have cost.
+// A step takes no purge exactly when it needs none, whatever a purge would have cost, and then it's
+// free.
 spec fn skips_needless_purges(steps: [Step], booth: Booth) -> Bool {
-  every step in steps {
-    (step.purge == :no) == is_purge_needless(booth, step.from, step.to)
+  every step in steps { skips_if_needless(step, booth) }
+}
+
+spec fn skips_if_needless(step: Step, booth: Booth) -> Bool {
+  if is_purge_needless(booth, step.from, step.to) {
+    step.purge == :no and step.cost == 0
+  } else {
+    step.purge != :no
   }
 }
 
@@ -235,14 +242,19 @@ pub spec fn is_priced(steps: [Step], cost_of: fn(Color, Color, Purge) -> Cost?) 
 }
 
 spec fn is_step_priced(step: Step, cost_of: fn(Color, Color, Purge) -> Cost?) -> Bool {
-  match step.purge {
-    :full => cost_of(step.from, step.to, :full) == step.cost
-    :partial => cost_of(step.from, step.to, :partial) == step.cost
-    :no => is_free_change(step)
+  match purge_of(step) {
+    some(purge) => cost_of(step.from, step.to, purge) == step.cost
+    none => are_relatives(step.from, step.to) and step.cost == 0
   }
 }
 
-spec fn is_free_change(step: Step) -> Bool { are_relatives(step.from, step.to) and step.cost == 0 }
+spec fn purge_of(step: Step) -> Purge? {
+  match step.purge {
+    :full => :full
+    :partial => :partial
+    :no => none
+  }
+}
 
 // The lookup gave each purge's price during this call.
 spec fn is_as_quoted(steps: [Step]) -> Bool {
@@ -250,16 +262,8 @@ spec fn is_as_quoted(steps: [Step]) -> Bool {
 }
 
 spec fn was_quoted(step: Step) -> Bool {
-  match step.purge {
-    :full => was_quoted_for(step, :full)
-    :partial => was_quoted_for(step, :partial)
-    :no => is_free_change(step)
-  }
-}
-
-spec fn was_quoted_for(step: Step, purge: Purge) -> Bool {
-  any ask(from, to, kind) returned answer {
-    from == step.from and to == step.to and kind == purge and answer == step.cost
+  step.purge == :no or any ask(from, to, purge) returned answer {
+    from == step.from and to == step.to and purge == purge_of(step) and answer == step.cost
   }
 }
 

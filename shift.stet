@@ -339,11 +339,7 @@ spec fn were_answered(steps: [Step]) -> Bool {
 }
 
 spec fn was_step_answered(step: Step) -> Bool {
-  match step.purge {
-    :full => was_answered(step.from, step.to, :full, step.cost)
-    :partial => was_answered(step.from, step.to, :partial, step.cost)
-    :no => is_free_change(step)
-  }
+  if purge_of(step) is some(purge) { was_answered(step.from, step.to, purge, step.cost) }
 }
 
 spec fn was_answered(from: Color, to: Color, purge: Purge, price: Cost?) -> Bool {

@@ -65,7 +65,7 @@ spec fn links_are_allowed(
     if step_into(at, labels, colors) is some(step) {
       may_leave(step.from, colors[start].name, reserved)
         and (step.purge == :full or may_skip_full_purge(booth, step.from, step.to))
-        and (step.purge == :no) == is_purge_needless(booth, step.from, step.to)
+        and skips_if_needless(step, booth)
     }
   }
 }
