@@ -12,10 +12,19 @@ fn price(from: Color, to: Color) -> Cost? {
   (Int(a) - b) * (Int(a) - b)
 }
 
-fn main() -> u8 {
-  palette = Palette.new(List.filled_by(color_count, i => Color { name: "{i}", shade: :light }))
+fn visits_every_color(colors: List<Color>, cost: Int) -> Bool {
+  palette = Palette.new(colors)
   found = palette.cheapest_path("0", "{color_count - 1}", (from, to, _) => price(from, to))
-  if found is some(path) and path.steps.size == color_count - 1 and path.cost == color_count - 1 {
+  found is some(path) and path.steps.size == color_count - 1 and path.cost == cost
+}
+
+fn main() -> u8 {
+  unrelated = List.filled_by(color_count, i => Color { name: "{i}", shade: :light })
+
+  // With the colors in families of two, every other step takes no purge.
+  paired = List.filled_by(color_count, i => Color { ..unrelated[i], family: "pair {i / 2}" })
+  if visits_every_color(unrelated, color_count - 1)
+      and visits_every_color(paired, color_count / 2 - 1) {
     return 0
   }
 

@@ -1,5 +1,5 @@
 // The size that the owner asked for: 500 jobs in four waves of 16 colors, on 200 colors with every
-// pair priced, in under five seconds. Then a shift with very many waves.
+// pair priced, in under five seconds, with and without families. Then a shift with very many waves.
 
 import purgepath { Color, Cost, Job, Palette, Shift }
 
@@ -31,6 +31,18 @@ fn main() -> u8 {
   })
 
   if not is_planned_in_time(palette, Shift { start: "0", jobs: wide, closing: "0" }, 726) {
+    return 1
+  }
+
+  // In families of two, only a step between two families costs anything. So a sweep costs 90, and
+  // there's 1 between the second wave and the third, and 1 to close.
+  paired = Palette.new(List.filled_by(200, i => Color {
+    name: "{i}",
+    shade: :light,
+    family: "pair {i / 2}",
+  }))
+
+  if not is_planned_in_time(paired, Shift { start: "0", jobs: wide, closing: "0" }, 362) {
     return 1
   }
 

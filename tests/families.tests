@@ -102,6 +102,19 @@ test "dark to light takes a full purge even within a family, except in a test bo
   expect each(Booth.all).plan(palette, "gray", "jet") == "no purge to jet 0 = 0"
 }
 
+// It has no `else`, so it would stop compiling if Purge gained a case.
+fn flat_rate(_from: Color, _to: Color, purge: Purge) -> Cost? {
+  match purge {
+    :full => 9
+    :partial => 4
+  }
+}
+
+test "a lookup only has to know of full and partial purges" {
+  expect describe(shop().cheapest_path("white", "ivory", flat_rate)) == "no purge to ivory 0 = 0"
+  expect describe(shop().cheapest_path("jet", "ivory", flat_rate)) == "full purge to ivory 9 = 9"
+}
+
 data NoSuchPrice {}
 
 // A table that has nothing for relatives, and takes a question about them as an error.
