@@ -5,6 +5,10 @@
   that relatives need none, but doesn't mention shades or lift rule 1. So rule 1 wins: that one
   change still takes a full purge, at the table's price, except in a test booth. From the light
   color to the dark one there's no purge.
+- Does any planner's lookup take a `Color` apart by a pattern that lists every field? Today's
+  lookups must work unedited, but the compiler will ask for `..` in such a pattern, now that a color
+  has a `family`. The only way round that is to list the families apart from the colors, and the
+  ticket has each color name its own.
 
 ## Rules that must always hold
 1. No trace of a dark color reaches a light one: every dark-to-light step is a full purge, unless

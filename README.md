@@ -114,9 +114,11 @@ That prints:
 - Family names are compared exactly, and a color that names none has no relatives.
 - Relatives are still different colors, also for a wave's limit of 16.
 
-A lookup is still given a `Purge`, which is `:full` or `:partial`. A step's `purge` is a `StepPurge`,
-so code that matches on it needs an arm for `:no`, and can't pass it on as a `Purge`. A pattern that
-lists all of a `Color`'s fields has to list `family` too, or end with `..`.
+A lookup is only ever given a `Purge`, which is `:full` or `:partial`. A step's `purge` is a
+`StepPurge`, so code that matches on it needs an arm for `:no`, and can't pass it on as a `Purge`.
+A pattern that lists all of a `Color`'s fields has to list `family` too, or end with `..`. The
+family also counts when two colors are compared, so key a price table by name, or by the palette's
+own colors.
 
 ## Planning a shift
 Give the color that's now in the line, and the jobs in booked order. Each job has a wave, such as
@@ -220,12 +222,16 @@ reads the whole table first, however few jobs it has, which takes up to 2 × n �
 These are proved of both path functions, for any palette and whatever the lookup answers, even if it
 waits, it fails or its prices change during the call:
 - A path leads from the one color to the other, and never visits the same color twice.
-- Each step is a purge that the lookup offered during the call, at the price that it gave, and the
-  path's cost is the sum of its steps.
-- No path is cheaper at the prices that the lookup gave, whatever the ones that it wasn't asked for
-  may be. Outside a test booth, that means no path that keeps the dark-to-light rule.
-- The answer is none exactly when the lookup's answers leave no such path.
-- No price is asked for twice, none from a color to itself, and at most n × (n − 1) in all.
+- A step takes no purge exactly when it joins two colors of one family, unless it goes from dark to
+  light outside a test booth. Such a step costs 0.
+- Each other step is a purge that the lookup offered during the call, at the price that it gave, and
+  the path's cost is the sum of its steps.
+- No path, with or without such steps, is cheaper at the prices that the lookup gave, whatever the
+  ones that it wasn't asked for may be. Outside a test booth, that means no path that keeps the
+  dark-to-light rule.
+- The answer is none exactly when the families and the lookup's answers leave no such path.
+- No price is asked for twice, none from a color to itself or where no purge is needed, and at most
+  n × (n − 1) in all.
 - The call fails exactly when a name isn't in the palette or the lookup fails. An unknown name is
   reported as an `UnknownColor` with that name, and nothing is asked for after a lookup has failed.
 - The call doesn't panic unless the lookup does. It ends, if the lookup ends without waiting.
@@ -240,13 +246,15 @@ is proved to keep its colors, and to refuse them exactly when a name is listed t
 These are proved of `plan_shift`, for any shift and the same lookups:
 - A plan runs every job exactly once, in wave order. Jobs of one color in one wave run back to back,
   in booked order.
-- Each changeover leads from the color in the line to the next job's, or to the closing color, by
-  purges that the lookup offered, at the prices that it gave. None visits a color twice or flushes
-  with a reserved one, and every dark-to-light step is a full purge.
+- Each changeover leads from the color in the line to the next job's, or to the closing color. None
+  visits a color twice or flushes with a reserved one, and every dark-to-light step is a full purge.
+- Any other step between two colors of one family takes no purge, and costs 0. All the rest are
+  purges that the lookup offered, at the prices that it gave.
 - Each changeover's cost is the sum of its steps, and the total is the sum of the changeovers.
 - No plan that keeps these rules is cheaper at the prices that the lookup gave, and the answer is
   none exactly when there's no such plan.
-- No price is asked for twice, none from a color to itself, and at most 2 × n × (n − 1) in all.
+- No price is asked for twice, none from a color to itself or where no purge is needed, and at most
+  2 × n × (n − 1) in all.
 - The call fails exactly when one of the three refusals applies or the lookup fails. A refusal names
   a color, job or wave that's at fault, and no price is asked for in a shift that's refused, or
   after a lookup has failed.
@@ -255,10 +263,10 @@ These are proved of `plan_shift`, for any shift and the same lookups:
 It isn't proved that `plan_shift` never panics, so a program that says `must not panic` can't be
 released with a call to it. Its indexes and sums are checked at run time instead.
 
-The proofs take your word for each color's shade, and assume that memory doesn't run out and the
-call isn't canceled. They're made for the lookups in proved.stet, which stand for a fixed table, a
-changing one and one that's waited for. To have a rule proved for your own lookup, claim it on your
-function that calls this package.
+The proofs take your word for each color's shade and family, and assume that memory doesn't run out
+and the call isn't canceled. They're made for the lookups in proved.stet, which stand for a fixed
+table, a changing one and one that's waited for. To have a rule proved for your own lookup, claim it
+on your function that calls this package.
 
 ## What's checked in other ways
 The compiler refuses a lookup that changes its table or a variable, one that queries Postgres or a
@@ -273,7 +281,9 @@ These are only tested:
 - That a call ends when its lookup waits, and that several planners can share one table.
 - That a path's call carries on after a cancel or a deadline, for as long as its lookup answers.
 - That a negative price panics, in a path's lookup.
-- How ties are broken, between paths and between a shift's orders.
+- How ties are broken, between paths and between a shift's orders. That includes passing through a
+  relative only if it saves something.
+- That a palette with no families gets the same answers as before there were families.
 - That a second shift asks for its prices afresh.
 - That the examples above print what's shown, and that a path through 2,000 colors is found.
 - That 500 jobs in four waves of 16 colors, on 200 colors with every pair priced, are planned in
