@@ -222,13 +222,12 @@ reads the whole table first, however few jobs it has, which takes up to 2 × n �
 These are proved of both path functions, for any palette and whatever the lookup answers, even if it
 waits, it fails or its prices change during the call:
 - A path leads from the one color to the other, and never visits the same color twice.
-- A step takes no purge exactly when it joins two colors of one family, unless it goes from dark to
-  light outside a test booth. Such a step costs 0.
+- A step with no purge costs 0, and only joins two colors of one family. Every step within a family
+  takes no purge, except one from dark to light outside a test booth.
 - Each other step is a purge that the lookup offered during the call, at the price that it gave, and
   the path's cost is the sum of its steps.
-- No path, with or without such steps, is cheaper at the prices that the lookup gave, whatever the
-  ones that it wasn't asked for may be. Outside a test booth, that means no path that keeps the
-  dark-to-light rule.
+- No path is cheaper at the prices that the lookup gave, and no price that it wasn't asked for could
+  change that. Outside a test booth, only paths that keep the dark-to-light rule count.
 - The answer is none exactly when the families and the lookup's answers leave no such path.
 - No price is asked for twice, none from a color to itself or where no purge is needed, and at most
   n × (n − 1) in all.
@@ -236,28 +235,28 @@ waits, it fails or its prices change during the call:
   reported as an `UnknownColor` with that name, and nothing is asked for after a lookup has failed.
 - The call doesn't panic unless the lookup does. It ends, if the lookup ends without waiting.
 
-So if the table stays the same during the call, the path is in it and is its cheapest, which is
-proved too. If the table changes, a price may be out of date by the time that the call returns.
+If the table stays the same during the call, it's proved that you get the cheapest path at the
+table's prices. If it changes, a price may be out of date by the time that the call returns.
 
 Of `cheapest_path`, it's also proved that every dark-to-light step is a full purge, and that there's
 a full purge somewhere between any dark color and any light one that comes after it. `Palette.new`
 is proved to keep its colors, and to refuse them exactly when a name is listed twice.
 
-These are proved of `plan_shift`, for any shift and the same lookups:
+These are proved of `plan_shift`, for any shift and whatever the lookup answers:
 - A plan runs every job exactly once, in wave order. Jobs of one color in one wave run back to back,
   in booked order.
 - Each changeover leads from the color in the line to the next job's, or to the closing color. None
   visits a color twice or flushes with a reserved one, and every dark-to-light step is a full purge.
-- Any other step between two colors of one family takes no purge, and costs 0. All the rest are
-  purges that the lookup offered, at the prices that it gave.
+- A step within a family takes no purge and costs 0, unless it goes from dark to light. Every other
+  step is a purge that the lookup offered, at the price that it gave.
 - Each changeover's cost is the sum of its steps, and the total is the sum of the changeovers.
 - No plan that keeps these rules is cheaper at the prices that the lookup gave, and the answer is
   none exactly when there's no such plan.
 - No price is asked for twice, none from a color to itself or where no purge is needed, and at most
   2 × n × (n − 1) in all.
-- The call fails exactly when one of the three refusals applies or the lookup fails. A refusal names
-  a color, job or wave that's at fault, and no price is asked for in a shift that's refused, or
-  after a lookup has failed.
+- The call fails exactly when the lookup fails or the shift is refused: for an unknown color, two
+  jobs with one name, or a wave of more than 16 colors. A refusal names the color, job or wave.
+- No price is asked for in a shift that's refused, or after a lookup has failed.
 - The call ends, if the lookup ends without waiting.
 
 It isn't proved that `plan_shift` never panics, so a program that says `must not panic` can't be
@@ -281,8 +280,9 @@ These are only tested:
 - That a call ends when its lookup waits, and that several planners can share one table.
 - That a path's call carries on after a cancel or a deadline, for as long as its lookup answers.
 - That a negative price panics, in a path's lookup.
-- How ties are broken, between paths and between a shift's orders. That includes passing through a
-  relative only if it saves something.
+- How ties are broken, between paths and between a shift's orders.
+- That a flush color, even a relative, is used only if it saves something. The tests only compare it
+  with a direct step, so a path may have more flush colors than another that costs the same.
 - That a palette with no families gets the same answers as before there were families.
 - That a second shift asks for its prices afresh.
 - That the examples above print what's shown, and that a path through 2,000 colors is found.
