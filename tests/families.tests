@@ -87,8 +87,7 @@ test "colors are relatives only if they name exactly the same family" {
   expect booth.plan(shop(), "gray", "silver") == "unreachable"
   expect booth.plan(shop_with(["cream"], "Whites"), "white", "cream") == "unreachable"
   expect booth.plan(shop_with(["gray"], ""), "gray", "silver") == "unreachable"
-  expect booth.plan(shop_with(["gray", "silver"], ""), "gray", "silver")
-    == "no purge to silver 0 = 0"
+  expect booth.plan(shop_with(["gray", "silver"], ""), "gray", "silver") == "unreachable"
 }
 
 test "dark to light takes a full purge even within a family, except in a test booth" {
