@@ -236,12 +236,15 @@ spec fn leaves_no_dark_trace(steps: [Step]) -> Bool {
   }
 }
 
-// The harms of a skipped purge: paint that's loaded straight onto an unrelated one, and a charge
-// for work that wasn't done.
+// The harms of a skipped purge: paint that's loaded straight onto one that nobody named as its
+// relative, and a charge for work that wasn't done.
 spec fn mixes_only_relatives(steps: [Step]) -> Bool {
   every step in steps {
     if step.purge != :full and step.purge != :partial {
-      step.from.family is some(family) and step.to.family == family and step.cost == 0
+      step.from.family is some(family)
+        and not family.is_blank()
+        and step.to.family == family
+        and step.cost == 0
     }
   }
 }

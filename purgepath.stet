@@ -214,7 +214,7 @@ pub spec fn purges_dark_to_light_fully(steps: [Step]) -> Bool {
 }
 
 spec fn are_relatives(a: Color, b: Color) -> Bool {
-  a.family is some(ours) and b.family is some(theirs) and ours == theirs
+  a.family is some(ours) and b.family is some(theirs) and ours == theirs and not ours.is_blank()
 }
 
 spec fn is_purge_needless(booth: Booth, from: Color, to: Color) -> Bool {

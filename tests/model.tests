@@ -13,6 +13,11 @@ fn leaves_a_trace(from: Color, to: Color, purge: StepPurge) -> Bool {
   from.shade == :dark and to.shade == :light and purge != :full
 }
 
+fn named_family(color: Color) -> Text? {
+  name = try color.family
+  if name.chars.all(c => c.is_space()) { none } else { name }
+}
+
 data Shop { colors: List<Color>, prices: Table, is_test_booth: Bool }
 
 // The cost of one kind of step between two colors, or none if the shop can't take it.
@@ -21,7 +26,7 @@ fn Shop.step_cost(self, from: Color, to: Color, purge: StepPurge) -> Cost? {
   match purge {
     :full => price(@prices, from, to, :full)
     :partial => price(@prices, from, to, :partial)
-    :no => if (try from.family) == (try to.family) { 0 } else { none }
+    :no => if (try named_family(from)) == (try named_family(to)) { 0 } else { none }
   }
 }
 
@@ -91,7 +96,7 @@ test "every pair of colors gets what trying every path would find" (
   seed: u32,
   is_test_booth: Bool,
 ) {
-  families = each(List<Text>(), ["whites", "Whites", ""])
+  families = each(List<Text>(), ["whites", "Whites", " whites"], ["whites", "", " \t\u{a0}"])
   var rng = random.new(seed), prices = Table()
   colors = List.filled_by(1 + rng.below(5), i => Color {
     name: "color {i}",

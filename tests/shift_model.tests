@@ -102,7 +102,7 @@ fn draw_shift(edit rng: random.Rng, colors: [Color]) -> Shift {
 }
 
 test "a shift gets the plan that trying every order would find" (seed: u32) {
-  families = each(List<Text>(), ["whites", "Whites", ""])
+  families = each(List<Text>(), ["whites", "Whites", " whites"], ["whites", "", " \t\u{a0}"])
   var rng = random.new(seed)
   colors = List.filled_by(1 + rng.below(6), i => Color {
     name: "color {i}",
