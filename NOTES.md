@@ -26,7 +26,8 @@
    full purge on every dark-to-light step and no reserved color as a flush.
 10. A plan's total is the sum of its changeovers, and no plan that keeps the rules is cheaper.
 11. I'm told that a shift has no plan exactly when none keeps the rules.
-12. A step with no purge costs 0, and only ever joins two colors of one family.
+12. A step with no purge costs 0, and only ever joins two colors that name the same family. A blank
+    name is no family.
 13. A palette with no families gets the same answers as it did before there were families.
 
 ## Other rules
@@ -45,8 +46,8 @@
 - A change between two colors of one family is a step with no purge, in either direction, unless
   rule 1 forbids it. It's chosen over any purge between the two, so their prices aren't asked for.
 - A color that's passed through with no purge is a flush color like any other.
-- Family names are compared exactly, and an empty name is a name like any other. A color that names
-  no family has no relatives.
+- A family name is blank if it's empty or only white space. That includes tabs, line breaks, no-break
+  spaces and zero-width characters, such as a byte-order mark. The palette keeps it as it was given.
 - Two colors of one family are still two colors, also for a wave's limit of 16.
 - A lookup is only asked about full and partial purges.
 - A shift's jobs of one color in one wave run back to back, in booked order.

@@ -111,7 +111,8 @@ That prints:
   step needs a price. Only the test-booth function skips it.
 - A color that's passed through, like jet above, is a flush color. It's used only if it saves
   something, and never if a shift reserves it.
-- Family names are compared exactly, and a color that names none has no relatives.
+- A color that names no family has no relatives. Nor has one whose family is blank, which means
+  empty or only white space. Any other name is compared exactly, so " whites" isn't "whites".
 - Relatives are still different colors, also for a wave's limit of 16.
 
 A lookup is only ever given a `Purge`, which is `:full` or `:partial`. A step's `purge` is a
@@ -222,8 +223,8 @@ reads the whole table first, however few jobs it has, which takes up to 2 Ã— n Ã
 These are proved of both path functions, for any palette and whatever the lookup answers, even if it
 waits, it fails or its prices change during the call:
 - A path leads from the one color to the other, and never visits the same color twice.
-- A step with no purge costs 0, and only joins two colors of one family. Every step within a family
-  takes no purge, except one from dark to light outside a test booth.
+- A step with no purge costs 0, and only joins two colors of one family, whose name isn't blank.
+  Every step within a family takes no purge, except one from dark to light outside a test booth.
 - Each other step is a purge that the lookup offered during the call, at the price that it gave, and
   the path's cost is the sum of its steps.
 - No path is cheaper at the prices that the lookup gave, and no price that it wasn't asked for could
@@ -248,7 +249,7 @@ These are proved of `plan_shift`, for any shift and whatever the lookup answers:
 - Each changeover leads from the color in the line to the next job's, or to the closing color. None
   visits a color twice or flushes with a reserved one, and every dark-to-light step is a full purge.
 - A step within a family takes no purge and costs 0, unless it goes from dark to light. Every other
-  step is a purge that the lookup offered, at the price that it gave.
+  step is a purge that the lookup offered, at the price that it gave. A blank name is no family.
 - Each changeover's cost is the sum of its steps, and the total is the sum of the changeovers.
 - No plan that keeps these rules is cheaper at the prices that the lookup gave, and the answer is
   none exactly when there's no such plan.

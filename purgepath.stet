@@ -14,7 +14,8 @@ part proofs/order
 pub type Shade = dark | light
 
 // A color is known by its name. Colors that name one family are relatives, and one can follow the
-// other with no purge. Both names are compared exactly.
+// other with no purge. Both names are compared exactly. A family name that's empty, or only white
+// space, names no family.
 pub data Color { name: Text, shade: Shade, family: Text? = none }
 
 // A full purge leaves no trace of the color before it, and a partial one may.
@@ -177,7 +178,10 @@ fn may_skip_full_purge(booth: Booth, from: Color, to: Color) -> Bool {
 
 // A trace of a dark color shows in a light one, even if the two are relatives.
 fn may_skip_purge(booth: Booth, from: Color, to: Color) -> Bool {
-  from.family is not none and from.family == to.family and may_skip_full_purge(booth, from, to)
+  from.family is some(family)
+    and to.family == family
+    and not family.is_blank()
+    and may_skip_full_purge(booth, from, to)
 }
 
 // The claims above are written in these terms.
