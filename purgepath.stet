@@ -93,7 +93,7 @@ pub fn Palette.cheapest_path<E>(
     if leads(other, @colors, from, to)
         and is_priced(other, cost_of)
         and purges_dark_to_light_fully(other) {
-      if succeeds { result is some(path) and path.cost <= total_cost(other) }
+      if succeeds { result is some(path) and is_no_worse(path.steps, other) }
     }
   }
 
@@ -106,7 +106,7 @@ pub fn Palette.cheapest_path<E>(
           and leads(other, @colors, from, to)
           and is_listed(other, prices)
           and purges_dark_to_light_fully(other) {
-        result is some(path) and path.cost <= total_cost(other)
+        result is some(path) and is_no_worse(path.steps, other)
       }
     }
   }
@@ -138,7 +138,7 @@ pub restricted fn Palette.cheapest_path_for_test_booth<E>(
   claim if succeeds and result is some(path) { is_priced(path.steps, cost_of) }
   claim every other: List<Step> {
     if leads(other, @colors, from, to) and is_priced(other, cost_of) {
-      if succeeds { result is some(path) and path.cost <= total_cost(other) }
+      if succeeds { result is some(path) and is_no_worse(path.steps, other) }
     }
   }
 
@@ -149,7 +149,7 @@ pub restricted fn Palette.cheapest_path_for_test_booth<E>(
           and fits_the_answers(prices)
           and leads(other, @colors, from, to)
           and is_listed(other, prices) {
-        result is some(path) and path.cost <= total_cost(other)
+        result is some(path) and is_no_worse(path.steps, other)
       }
     }
   }
@@ -210,6 +210,12 @@ pub spec fn never_returns(steps: [Step]) -> Bool {
 }
 
 pub spec fn total_cost(steps: [Step]) -> Int { steps.sum(step => step.cost) }
+
+// The steps cost less than the other path, or cost the same and are no more in number.
+pub spec fn is_no_worse(steps: [Step], other: [Step]) -> Bool {
+  total_cost(steps) < total_cost(other)
+    or (total_cost(steps) == total_cost(other) and steps.size <= other.size)
+}
 
 pub spec fn purges_dark_to_light_fully(steps: [Step]) -> Bool {
   every step in steps {

@@ -29,7 +29,7 @@ fn search<E>(
   claim if succeeds and result is some(path) { is_priced(path.steps, cost_of) }
   claim every other: List<Step> {
     if succeeds and is_rival(other, colors, start, goal, booth, Set(), cost_of) {
-      result is some(path) and path.cost <= total_cost(other)
+      result is some(path) and is_no_worse(path.steps, other)
     }
   }
 
@@ -37,7 +37,7 @@ fn search<E>(
   claim every prices: Table {
     every other: List<Step> {
       if succeeds and is_live_rival(other, prices, colors, start, goal, booth) {
-        result is some(path) and path.cost <= total_cost(other)
+        result is some(path) and is_no_worse(path.steps, other)
       }
     }
   }

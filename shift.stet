@@ -64,7 +64,11 @@ pub fn Palette.plan_shift<E>(
     }
   }
 
-  // The same two rules for a table that's changing, in terms of the answers that it gave.
+  claim if succeeds and result is some(plan) {
+    every_changeover(plan, steps => is_best_changeover(steps, shift, @colors, cost_of))
+  }
+
+  // The same three rules for a table that's changing, in terms of the answers that it gave.
   claim if succeeds and result is some(plan) { is_plan_as_quoted(plan) }
   claim every prices: Table {
     every other: ShiftPlan {
@@ -74,6 +78,20 @@ pub fn Palette.plan_shift<E>(
           and every_changeover(other, steps => is_listed(steps, prices)) {
         result is some(plan) and plan.cost <= total_of(other)
       }
+    }
+  }
+
+  claim every prices: Table {
+    if succeeds and fits_the_shift_answers(prices) and result is some(plan) {
+      every_changeover(
+        plan,
+        steps => is_best_changeover(
+          steps,
+          shift,
+          @colors,
+          (a, b, purge) => prices.get((a, b, purge)),
+        ),
+      )
     }
   }
 
@@ -316,6 +334,21 @@ spec fn is_changeover(path: PurgePath, from: Str, to: Str, shift: Shift, colors:
     and purges_dark_to_light_fully(path.steps)
     and path.cost == total_cost(path.steps)
     and every at in 1..path.steps.size { not shift.reserved.has(path.steps[at].from.name) }
+}
+
+// No changeover between the same two colors is cheaper, or costs the same in fewer steps.
+spec fn is_best_changeover(
+  steps: [Step],
+  shift: Shift,
+  colors: [Color],
+  cost_of: fn(Color, Color, Purge) -> Cost?,
+) -> Bool {
+  steps.size == 0 or every other: PurgePath {
+    if is_changeover(other, steps[0].from.name, steps[steps.size - 1].to.name, shift, colors)
+        and is_priced(other.steps, cost_of) {
+      is_no_worse(steps, other.steps)
+    }
+  }
 }
 
 pub spec fn total_of(plan: ShiftPlan) -> Int {

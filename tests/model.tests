@@ -1,6 +1,6 @@
 // Compares the package with a model that tries every path, as SPEC.md and NOTES.md word the rules.
 
-import purgepath { Color, Cost, Palette, Purge, PurgePath, Step, StepPurge }
+import purgepath { Color, Cost, Palette, Purge, PurgePath, Shift, StepPurge }
 import random
 
 type Table = Map<(Text, Text, Purge), Cost>
@@ -34,18 +34,25 @@ fn Shop.direct_costs(self, from: Color, to: Color) -> List<Cost> {
   StepPurge.all.filter_map(purge => @step_cost(from, to, purge))
 }
 
-// The cost of every path that avoids the colors that have been visited.
-fn Shop.all_costs(self, from: Color, to: Color, visited: List<Color>) -> List<i128> {
-  if from == to { return [0] }
-  var costs = List<i128>()
+// A path's cost and its number of steps. Of two scores, the lower is the better.
+type Score = (i128, Int)
+
+fn score_of(found: PurgePath?) -> Score? { found.map(path => (path.cost, Int(path.steps.size))) }
+
+// The score of every path that avoids the colors that have been visited.
+fn Shop.all_scores(self, from: Color, to: Color, visited: List<Color>) -> List<Score> {
+  if from == to { return [(0, 0)] }
+  var scores = List<Score>()
   for next in @colors {
     if next == from or visited.has(next) { continue }
     for cost in @direct_costs(from, next) {
-      for rest in @all_costs(next, to, visited + [from]) { costs.push(rest + cost) }
+      for (rest, steps) in @all_scores(next, to, visited + [from]) {
+        scores.push((rest + cost, steps + 1))
+      }
     }
   }
 
-  costs
+  scores
 }
 
 fn Shop.plan(self, from: Color, to: Color) -> PurgePath? {
@@ -61,9 +68,9 @@ fn Shop.plan(self, from: Color, to: Color) -> PurgePath? {
   }
 }
 
-fn Shop.expect_agreement(self, from: Color, to: Color) {
+fn Shop.expect_agreement(self, from: Color, to: Color, best: Score?) {
   found = @plan(from, to)
-  expect found?.cost == @all_costs(from, to, []).min()
+  expect score_of(found) == best
   path = found else return
   var visited: List<Color> = [from], total: i128 = 0
   for step in path.steps {
@@ -77,18 +84,6 @@ fn Shop.expect_agreement(self, from: Color, to: Color) {
   }
 
   expect visited.last() == to and path.cost == total
-  @expect_every_flush_to_pay(path.steps)
-}
-
-// No run of steps could be replaced by one direct step that costs the same.
-fn Shop.expect_every_flush_to_pay(self, steps: [Step]) {
-  for last in 0..steps.size {
-    var total: i128 = steps[last].cost
-    for first in reverse 0..last {
-      total += steps[first].cost
-      expect @direct_costs(steps[first].from, steps[last].to).all(cost => cost > total)
-    }
-  }
 }
 
 // Low prices make ties and free purges common, and sparse tables make long paths and dead ends.
@@ -118,6 +113,57 @@ test "every pair of colors gets what trying every path would find" (
 
   shop = Shop { colors, prices, is_test_booth }
   for from in colors {
-    for to in colors { shop.expect_agreement(from, to) }
+    for to in colors {
+      shop.expect_agreement(from, to, shop.all_scores(from, to, []).min())
+    }
   }
+}
+
+// For a shop with too many paths to try. It finds the least cost of reaching each color in one
+// step, then in two, and so on, and keeps the first number of steps that gave the lowest.
+fn Shop.best_scores(self, start: Color) -> Map<Color, Score> {
+  var best = Map<Color, Score>()
+  best[start] = (0, 0)
+  for steps in 1..@colors.size {
+    for from, (so_far, earlier_steps) in copy best {
+      if earlier_steps != steps - 1 { continue }
+      for to in @colors {
+        for cost in @direct_costs(from, to) {
+          if best.get(to) is some((least, _)) and least <= so_far + cost { continue }
+          best[to] = (so_far + cost, steps)
+        }
+      }
+    }
+  }
+
+  best
+}
+
+// Two ways of different lengths seldom tie among five colors, but often do here.
+test "among 30 colors with prices in fives, a path is the shortest of the cheapest" (
+  seed: u32,
+  is_test_booth: Bool,
+) {
+  var rng = random.new(seed), prices = Table()
+  colors = List.filled_by(30, i => Color {
+    name: "color {i}",
+    shade: if rng.below(3) == 0 { :dark } else { :light },
+    family: if rng.below(2) == 0 { "family {rng.below(6)}" } else { none },
+  })
+
+  for _ in 0..200 {
+    key = (colors[rng.below(30)].name, colors[rng.below(30)].name, Purge.all[rng.below(2)])
+    prices[key] = 5 * rng.below(6)
+  }
+
+  shop = Shop { colors, prices, is_test_booth }
+  start = colors[rng.below(30)]
+  best = shop.best_scores(start)
+  for to in colors { shop.expect_agreement(start, to, best.get(to)) }
+  if is_test_booth { return }
+
+  goal = colors[rng.below(30)]
+  shift = Shift { start: start.name, jobs: [], closing: goal.name }
+  plan = Palette.new(colors).plan_shift(shift, (a, b, purge) => price(prices, a, b, purge))
+  expect score_of(plan?.closing) == best.get(goal)
 }
