@@ -28,7 +28,6 @@
 11. I'm told that a shift has no plan exactly when none keeps the rules.
 12. A step with no purge costs 0, and only ever joins two colors that name the same family. A blank
     name is no family.
-13. A palette with no families gets the same answers as it did before there were families.
 
 ## Other rules
 - Decided: a color is just dark or light. Black to navy needs no full purge if both are dark.

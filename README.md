@@ -284,7 +284,8 @@ These are only tested:
 - How ties are broken, between paths and between a shift's orders.
 - That a flush color, even a relative, is used only if it saves something. The tests only compare it
   with a direct step, so a path may have more flush colors than another that costs the same.
-- That a palette with no families gets the same answers as before there were families.
+- That a palette with no families gets the same costs and orders of jobs as before there were
+  families.
 - That a second shift asks for its prices afresh.
 - That the examples above print what's shown, and that a path through 2,000 colors is found.
 - That 500 jobs in four waves of 16 colors, on 200 colors with every pair priced, are planned in
