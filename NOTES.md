@@ -16,7 +16,8 @@
 2. A path can be run as it stands: it leads from the current color to the next one, by purges that
    are in the table, at the table's prices, and by steps that need no purge.
 3. The cost that I'm quoted is the sum of the path's steps.
-4. No path in the table is cheaper than the one I get.
+4. No path in the table is cheaper than the one I get, and none that keeps the rules and costs the
+   same has fewer steps. A step with no purge counts as a step.
 5. A path never visits the same color twice.
 6. I'm told that a color can't be reached exactly when there's no path to it.
 7. Looking up a cost changes nothing.
@@ -38,8 +39,7 @@
 - The path from a color to itself has no steps and costs 0, whatever the table says.
 - A price applies only in its own direction.
 - If a full purge and a partial one cost the same, the full one is used.
-- If going through flush colors costs the same as a direct step, the direct step is used. Other
-  ties depend on the palette's order, and the same inputs always give the same path.
+- Steps only settle a tie between two paths. They play no part in a shift's order of jobs.
 - If the table has only a partial purge from a dark color to a light one, that step can't be used
   outside a test booth. It isn't treated as a full purge at the partial one's price.
 - A change between two colors of one family is a step with no purge, in either direction, unless

@@ -52,6 +52,10 @@ demo/main.stet is a longer program, which reads its prices through a port. Build
 | `palette.cheapest_path_for_test_booth(from, to, cost_of)` | The same, but a dark-to-light step may be a partial purge, or no purge within a family, so **the dark color can show**. |
 | `palette.plan_shift(shift, cost_of)` | Returns the shift's `jobs` in running order, its `closing` changeover and its `cost`, or none if no order can be run. It has no test-booth form. |
 
+Of the paths that cost least, you get one with the fewest steps, and a step with no purge counts as
+a step. A tie that remains may depend on the palette's order, but the same inputs always give the
+same path.
+
 The test-booth function is marked as an opt-out. To keep it out of a production program, put
 `nobody may use other opt-outs` in that program's limits, in its package.stet.
 
@@ -109,8 +113,8 @@ That prints:
   between the same two colors, so the lookup isn't asked for their prices.
 - **A dark color still takes a full purge before a light one, even in its own family,** so that
   step needs a price. Only the test-booth function skips it.
-- A color that's passed through, like jet above, is a flush color. It's used only if it saves
-  something, and never if a shift reserves it.
+- A color that's passed through, like jet above, is a flush color. It never adds a step unless
+  that lowers the cost, and it's never used if a shift reserves it.
 - A color that names no family has no relatives. Nor has one whose family is blank, which means
   empty or only white space. Any other name is compared exactly, so " whites" isn't "whites".
 - Relatives are still different colors, also for a wave's limit of 16.
@@ -227,8 +231,9 @@ waits, it fails or its prices change during the call:
   Every step within a family takes no purge, except one from dark to light outside a test booth.
 - Each other step is a purge that the lookup offered during the call, at the price that it gave, and
   the path's cost is the sum of its steps.
-- No path is cheaper at the prices that the lookup gave, and no price that it wasn't asked for could
-  change that. Outside a test booth, only paths that keep the dark-to-light rule count.
+- No path is cheaper at the prices that the lookup gave, and none that costs the same has fewer
+  steps. No price that it wasn't asked for could change that. Outside a test booth, only paths that
+  keep the dark-to-light rule count.
 - The answer is none exactly when the families and the lookup's answers leave no such path.
 - No price is asked for twice, none from a color to itself or where no purge is needed, and at most
   n × (n − 1) in all.
@@ -237,7 +242,8 @@ waits, it fails or its prices change during the call:
 - The call doesn't panic unless the lookup does. It ends, if the lookup ends without waiting.
 
 If the table stays the same during the call, it's proved that you get the cheapest path at the
-table's prices. If it changes, a price may be out of date by the time that the call returns.
+table's prices, in the fewest steps. If it changes, a price may be out of date by the time that the
+call returns.
 
 Of `cheapest_path`, it's also proved that every dark-to-light step is a full purge, and that there's
 a full purge somewhere between any dark color and any light one that comes after it. `Palette.new`
@@ -253,6 +259,7 @@ These are proved of `plan_shift`, for any shift and whatever the lookup answers:
 - Each changeover's cost is the sum of its steps, and the total is the sum of the changeovers.
 - No plan that keeps these rules is cheaper at the prices that the lookup gave, and the answer is
   none exactly when there's no such plan.
+- No changeover could keep these rules and cost the same in fewer steps.
 - No price is asked for twice, none from a color to itself or where no purge is needed, and at most
   2 × n × (n − 1) in all.
 - The call fails exactly when the lookup fails or the shift is refused: for an unknown color, two
@@ -281,9 +288,9 @@ These are only tested:
 - That a call ends when its lookup waits, and that several planners can share one table.
 - That a path's call carries on after a cancel or a deadline, for as long as its lookup answers.
 - That a negative price panics, in a path's lookup.
-- How ties are broken, between paths and between a shift's orders.
-- That a flush color, even a relative, is used only if it saves something. The tests only compare it
-  with a direct step, so a path may have more flush colors than another that costs the same.
+- That a full purge wins over a partial one at the same price, and which of a shift's orders wins a
+  tie.
+- That a shift's changeover is the very path that `cheapest_path` gives, where several are as good.
 - That a palette with no families gets the same costs and orders of jobs as before there were
   families.
 - That a second shift asks for its prices afresh.

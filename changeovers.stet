@@ -132,6 +132,7 @@ fn Changeovers.cost(self, from: Str, to: Str) -> i128? {
 
 fn Changeovers.path(self, from: Str, to: Str) -> PurgePath? {
   claim result?.cost == changeover_cost(from, to, self)
+  claim if result is some(path) { path.steps.size == changeover_steps(from, to, self) }
   claim if result is some(path) {
     leads(path.steps, @sheet.colors, from, to)
       and never_returns(path.steps)

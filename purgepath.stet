@@ -68,9 +68,10 @@ pub fn Palette.new(take colors: List<Color>) -> Palette fails DuplicateColor {
   Palette { colors }
 }
 
-// Returns the cheapest path between two colors, or none if there's no path. Every step from a dark
-// color to a light one is a full purge, even between relatives. Any other step between relatives
-// takes no purge. The path from a color to itself has no steps.
+// Returns the cheapest path between two colors, or none if there's no path. Of paths that cost the
+// same, it takes one with the fewest steps. Every step from a dark color to a light one is a full
+// purge, even between relatives. Any other step between relatives takes no purge. The path from a
+// color to itself has no steps.
 //
 // cost_of returns the price of one direct purge, or none if the line can't do it. It's asked for
 // each price at most once in a call, so it may read a table that's changing. If it fails, so does

@@ -6,9 +6,14 @@ part of purgepath
 // The last step of a path. `previous` is the position of the color that it leaves.
 type Link { previous: Size, purge: StepPurge, cost: Cost }
 
-// The cheapest path to one color that's been found so far. Only the start's has no link. Once a
-// label is settled, no path is cheaper, and it never changes.
-type Label { total: i128, step_count: ProofOnly<Size>, link: Link?, is_settled: Bool = false }
+// The best path to one color that's been found so far. Only the start's has no link. Once a label
+// is settled, no path is better, and it never changes.
+type Label { total: i128, step_count: Size, link: Link?, is_settled: Bool = false }
+
+// The better of two paths is the cheaper, or at the same cost, the one with fewer steps.
+fn Label.is_as_good_as(self, total: i128, step_count: Size) -> Bool {
+  @total < total or (@total == total and @step_count <= step_count)
+}
 
 fn search<E>(
   colors: [Color],
@@ -49,8 +54,8 @@ fn search<E>(
   path_between(start, goal, colors, label_colors(colors, start, goal, booth, Set(), cost_of))
 }
 
-// Labels the colors, from the start outward. It stops once the goal's label is the cheapest, or
-// with no goal, once they all are. A color that can't be reached gets no label. A reserved color
+// Labels the colors, from the start outward. It stops once the goal's label is the best, or with
+// no goal, once they all are. A color that can't be reached gets no label. A reserved color
 // may be a path's start or its end, but is never a flush.
 fn label_colors<E>(
   colors: [Color],
@@ -65,7 +70,7 @@ fn label_colors<E>(
   claim if succeeds { links_are_priced(result, colors, cost_of) }
   claim every end in 0..colors.size {
     if succeeds and (goal is none or goal == end) {
-      is_cheapest(end, result, colors, start, booth, reserved, cost_of)
+      is_best(end, result, colors, start, booth, reserved, cost_of)
     }
   }
 
@@ -73,7 +78,7 @@ fn label_colors<E>(
   claim every prices: Table {
     every end in 0..colors.size {
       if succeeds and fits_the_answers(prices) and (goal is none or goal == end) {
-        is_cheapest(
+        is_best(
           end,
           result,
           colors,
@@ -91,7 +96,7 @@ fn label_colors<E>(
   claim ask.calls.size <= colors.size * (colors.size - 1)
 
   var labels = List<Label?>.filled(colors.size, none)
-  labels[start] = Label { total: 0, step_count: proof_only(0), link: none }
+  labels[start] = Label { total: 0, step_count: 0, link: none }
   while nearest_unsettled(labels) is some((at, label)) {
     invariant is_sound(labels, colors, start, booth, reserved)
     invariant settled_are_nearest(labels)
@@ -113,7 +118,7 @@ fn label_colors<E>(
       invariant is_sound(labels, colors, start, booth, reserved)
       invariant labels[at] == Label { ..label, is_settled: true }
       invariant settled_count(labels) == settled_before + 1
-      invariant is_frontier(labels, label.total)
+      invariant is_frontier(labels, label.total, label.step_count)
       invariant links_are_priced(labels, colors, cost_of)
       invariant settled_are_extended(labels, colors, start, booth, reserved, cost_of, but: at)
       invariant is_extended(at, next, labels, colors, booth, cost_of)
@@ -135,26 +140,24 @@ fn label_colors<E>(
 
       (purge, cost) = cheapest_step(colors[at], color, booth, cost_of) else continue
       total = label.total + cost
-
-      // A tie keeps the earlier path, so a flush color is only used if it saves something.
-      if labels[next] is some(known) and known.total <= total { continue }
-      link = Link { previous: at, purge, cost }
-      labels[next] = Label { total, step_count: proof_only(label.step_count + 1), link }
+      step_count = label.step_count + 1
+      if labels[next] is some(known) and known.is_as_good_as(total, step_count) { continue }
+      labels[next] = Label { total, step_count, link: Link { previous: at, purge, cost } }
     }
   }
 
   prove every end in 0..colors.size {
     if goal is none or goal == end {
-      is_cheapest(end, labels, colors, start, booth, reserved, cost_of)
+      is_best(end, labels, colors, start, booth, reserved, cost_of)
     }
   } by {
-    finds_the_cheapest(end, labels, colors, start, booth, reserved, cost_of)
+    finds_the_best(end, labels, colors, start, booth, reserved, cost_of)
   }
 
   prove every prices: Table {
     every end in 0..colors.size {
       if fits_the_answers(prices) and (goal is none or goal == end) {
-        is_cheapest(
+        is_best(
           end,
           labels,
           colors,
@@ -166,7 +169,7 @@ fn label_colors<E>(
       }
     }
   } by {
-    finds_the_cheapest(
+    finds_the_best(
       end,
       labels,
       colors,
@@ -192,7 +195,7 @@ fn nearest_unsettled(labels: [Label?]) -> (Size, Label)? {
 
   claim every k in 0..labels.size {
     if labels[k] is some(other) and not other.is_settled {
-      result is some((_, label)) and label.total <= other.total
+      result is some((at, _)) and is_within(labels, at, other.total, other.step_count)
     }
   }
 
@@ -200,7 +203,7 @@ fn nearest_unsettled(labels: [Label?]) -> (Size, Label)? {
   for at, entry in labels {
     label = entry else continue
     if label.is_settled { continue }
-    if nearest is some((_, best)) and best.total <= label.total { continue }
+    if nearest is some((_, best)) and best.is_as_good_as(label.total, label.step_count) { continue }
     nearest = (at, label)
   }
 
@@ -256,7 +259,7 @@ fn steps_between(start: Size, goal: Size, colors: [Color], labels: [Label?]) -> 
   proved require goal < labels.size, labels[goal] is not none
   claim leads(result, colors, colors[start].name, colors[goal].name)
   claim never_returns(result)
-  claim total_cost(result) == total_at(labels, goal)
+  claim total_cost(result) == total_at(labels, goal) and result.size == depth_at(labels, goal)
   claim every step in result { is_linked(step, labels, colors) }
 
   var steps = List<Step>(), at = goal
@@ -265,6 +268,7 @@ fn steps_between(start: Size, goal: Size, colors: [Color], labels: [Label?]) -> 
     invariant leads(steps.reversed(), colors, colors[at].name, colors[goal].name)
     invariant steps.size == 0 or steps[steps.size - 1].from == colors[at]
     invariant total_cost(steps) + total_at(labels, at) == total_at(labels, goal)
+    invariant steps.size + depth_at(labels, at) == depth_at(labels, goal)
     invariant every step in steps { is_linked(step, labels, colors) }
     invariant every step in steps {
       every k in 0..colors.size {

@@ -130,6 +130,7 @@ fn cheapest_plan(waves: [Wave], shift: Shift, take sheet: PriceSheet) -> ShiftPl
   claim if result is some(plan) {
     keeps_the_rules(plan, shift, old sheet.colors)
       and every_changeover(plan, steps => is_on_sheet(steps, old sheet))
+      and every_changeover(plan, steps => is_best_on_sheet(steps, shift, old sheet))
       and every_changeover(plan, steps => skips_needless_purges(steps, :production))
       and plan.cost == total_of(plan)
   }
@@ -232,6 +233,7 @@ fn plan_in_order(order: [Job], shift: Shift, changeovers: Changeovers) -> ShiftP
   claim if result is some(plan) { can_be_run(plan, shift, changeovers.sheet.colors) }
   claim if result is some(plan) {
     every_changeover(plan, steps => is_on_sheet(steps, changeovers.sheet))
+      and every_changeover(plan, steps => is_best_on_sheet(steps, shift, changeovers.sheet))
       and every_changeover(plan, steps => skips_needless_purges(steps, :production))
   }
 
@@ -250,11 +252,13 @@ fn plan_in_order(order: [Job], shift: Shift, changeovers: Changeovers) -> ShiftP
           changeovers.sheet.colors,
         )
         and is_on_sheet(planned.changeover.steps, changeovers.sheet)
+        and is_best_on_sheet(planned.changeover.steps, shift, changeovers.sheet)
         and skips_needless_purges(planned.changeover.steps, :production)
     }
 
     proof is_stuck_for_good(order, at + 1, shift, changeovers)
     changeover = try changeovers.path(in_line, job.color)
+    proof no_changeover_is_better(changeover, in_line, job.color, shift, changeovers)
     cost += changeover.cost
     jobs.push(PlannedJob { job, changeover })
     in_line = job.color
@@ -262,6 +266,7 @@ fn plan_in_order(order: [Job], shift: Shift, changeovers: Changeovers) -> ShiftP
 
   last_color = shift.closing else return ShiftPlan { jobs, closing: none, cost }
   closing = try changeovers.path(in_line, last_color)
+  proof no_changeover_is_better(closing, in_line, last_color, shift, changeovers)
   ShiftPlan { jobs, cost: cost + closing.cost, closing }
 }
 

@@ -20,7 +20,7 @@ spec fn is_on_sheet_where_needed(steps: [Step], sheet: PriceSheet) -> Bool {
   is_priced_where_needed(steps, :production, (from, to, purge) => sheet.price(from, to, purge))
 }
 
-// The labels give the cheapest path from the start to every color, with no reserved flush.
+// The labels give the best path from the start to every color, with no reserved flush.
 spec fn are_labels_from(
   start: Str,
   labels: [Label?],
@@ -31,7 +31,7 @@ spec fn are_labels_from(
     and is_sound(labels, sheet.colors, at, :production, reserved)
     and links_are_priced(labels, sheet.colors, (a, b, purge) => sheet.price(a, b, purge))
     and every end in 0..sheet.colors.size {
-      is_cheapest(
+      is_best(
         end,
         labels,
         sheet.colors,
@@ -55,6 +55,51 @@ spec fn changeover_cost(from: Str, to: Str, changeovers: Changeovers) -> Int? {
   labels = try changeovers.labels.get(from)
   label = try (try labels.get(try changeovers.sheet.positions.get(to)))
   Int(label.total)
+}
+
+spec fn changeover_steps(from: Str, to: Str, changeovers: Changeovers) -> Int? {
+  depth_at(try changeovers.labels.get(from), try changeovers.sheet.positions.get(to))
+}
+
+// Like is_best_changeover, at the sheet's prices.
+spec fn is_best_on_sheet(steps: [Step], shift: Shift, sheet: PriceSheet) -> Bool {
+  steps.size == 0 or every other: PurgePath {
+    if is_changeover(other, steps[0].from.name, steps[steps.size - 1].to.name, shift, sheet.colors)
+        and is_on_sheet_where_needed(other.steps, sheet) {
+      is_no_worse(steps, other.steps)
+    }
+  }
+}
+
+proof fn no_changeover_is_better(
+  path: PurgePath,
+  from: Str,
+  to: Str,
+  shift: Shift,
+  changeovers: Changeovers,
+) {
+  require is_for(changeovers, shift), leads(path.steps, changeovers.sheet.colors, from, to)
+  require changeover_cost(from, to, changeovers) == total_cost(path.steps),
+    changeover_steps(from, to, changeovers) == path.steps.size
+  claim is_best_on_sheet(path.steps, shift, changeovers.sheet)
+
+  sheet = changeovers.sheet
+  prove every other: PurgePath {
+    if is_changeover(other, from, to, shift, sheet.colors)
+        and is_on_sheet_where_needed(other.steps, sheet) {
+      is_no_worse(path.steps, other.steps)
+    }
+  } by {
+    prove is_rival(
+      other.steps,
+      sheet.colors,
+      sheet.positions[from],
+      sheet.positions[to],
+      :production,
+      changeovers.reserved,
+      (a, b, purge) => sheet.price(a, b, purge),
+    )
+  }
 }
 
 // The sheet has the lookup's prices, for each purge that a path could use.
@@ -127,11 +172,16 @@ spec fn prices_alike(
   shift: Shift,
   cost_of: fn(Color, Color, Purge) -> Cost?,
 ) -> Bool {
-  every plan: ShiftPlan {
+  (every plan: ShiftPlan {
     if can_be_run(plan, shift, sheet.colors) {
       every_changeover(plan, steps => is_priced_alike(steps, sheet, cost_of))
     }
-  }
+  })
+    and every steps: List<Step> {
+      if is_best_on_sheet(steps, shift, sheet) {
+        is_best_changeover(steps, shift, sheet.colors, cost_of)
+      }
+    }
 }
 
 // So a plan that keeps the rules has the same prices on the sheet as in the table.
@@ -159,6 +209,23 @@ proof fn prices_plans_alike(
         shift,
         cost_of,
       )
+    }
+  }
+
+  prove every steps: List<Step> {
+    if is_best_on_sheet(steps, shift, sheet) {
+      is_best_changeover(steps, shift, sheet.colors, cost_of)
+    }
+  } by {
+    if steps.size > 0 {
+      (from, to) = (steps[0].from.name, steps[steps.size - 1].to.name)
+      prove every other: PurgePath {
+        if is_changeover(other, from, to, shift, sheet.colors) {
+          is_priced_alike(other.steps, sheet, cost_of)
+        }
+      } by {
+        prices_paths_alike(other, from, to, sheet, shift, cost_of)
+      }
     }
   }
 }

@@ -15,6 +15,7 @@ spec fn is_tree(labels: [Label?], start: Int) -> Bool {
   0 <= start < labels.size
     and labels[start] is some(first)
     and first.total == 0
+    and first.step_count == 0
     and first.link is none
     and every at in 0..labels.size {
       if at != start and labels[at] is some(label) {
@@ -98,26 +99,37 @@ spec fn is_settled(labels: [Label?], at: Int) -> Bool {
   0 <= at < labels.size and labels[at] is some(label) and label.is_settled
 }
 
-// The color has a label, whose total is no more than the limit.
-spec fn is_within(labels: [Label?], at: Int, limit: Int) -> Bool {
-  0 <= at < labels.size and labels[at] is some(label) and label.total <= limit
+// Paths are ranked by their totals, and then by their numbers of steps.
+spec fn ranks_no_lower(total: Int, steps: Int, other_total: Int, other_steps: Int) -> Bool {
+  total < other_total or (total == other_total and steps <= other_steps)
+}
+
+// The color has a label, which is as good as a path with this total and this many steps.
+spec fn is_within(labels: [Label?], at: Int, total: Int, steps: Int) -> Bool {
+  0 <= at < labels.size
+    and labels[at] is some(label)
+    and ranks_no_lower(label.total, label.step_count, total, steps)
 }
 
 spec fn settled_are_nearest(labels: [Label?]) -> Bool {
   every near in 0..labels.size {
     every far in 0..labels.size {
       if is_settled(labels, near) and labels[far] is some(label) and not label.is_settled {
-        total_at(labels, near) <= label.total
+        is_within(labels, near, label.total, label.step_count)
       }
     }
   }
 }
 
-// The total is no less than any settled label's, and no more than any other's.
-spec fn is_frontier(labels: [Label?], total: Int) -> Bool {
+// Such a path is no better than any settled label, and no worse than any other.
+spec fn is_frontier(labels: [Label?], total: Int, steps: Int) -> Bool {
   every at in 0..labels.size {
     if labels[at] is some(label) {
-      if label.is_settled { label.total <= total } else { label.total >= total }
+      if label.is_settled {
+        ranks_no_lower(label.total, label.step_count, total, steps)
+      } else {
+        ranks_no_lower(total, steps, label.total, label.step_count)
+      }
     }
   }
 }
@@ -133,14 +145,14 @@ spec fn is_extended(
 ) -> Bool {
   0 <= from < colors.size and count <= colors.size and every to in 0..count {
     (if is_purge_needless(booth, colors[from], colors[to]) {
-      is_within(labels, to, total_at(labels, from))
+      is_within(labels, to, total_at(labels, from), depth_at(labels, from) + 1)
     })
       and (if cost_of(colors[from], colors[to], :full) is some(cost) {
-        is_within(labels, to, total_at(labels, from) + cost)
+        is_within(labels, to, total_at(labels, from) + cost, depth_at(labels, from) + 1)
       })
       and (if may_skip_full_purge(booth, colors[from], colors[to])
           and cost_of(colors[from], colors[to], :partial) is some(cost) {
-            is_within(labels, to, total_at(labels, from) + cost)
+            is_within(labels, to, total_at(labels, from) + cost, depth_at(labels, from) + 1)
           })
   }
 }
@@ -193,8 +205,8 @@ spec fn is_rival(
     and every step in steps { may_leave(step.from, colors[start].name, reserved) }
 }
 
-// A path either stays among the settled colors, and costs at least as much as its end's label, or
-// leaves them, and costs at least as much as the label of the first unsettled color that it meets.
+// A path either stays among the settled colors, and is no better than its end's label, or leaves
+// them, and is no better than the label of the first unsettled color that it meets.
 proof fn crosses_the_frontier(
   steps: [Step],
   end: Int,
@@ -205,11 +217,12 @@ proof fn crosses_the_frontier(
   reserved: Set<Text>,
   cost_of: fn(Color, Color, Purge) -> Cost?,
 ) {
-  require labels.size == colors.size, has_distinct_names(colors), is_within(labels, start, 0)
+  require labels.size == colors.size, has_distinct_names(colors), is_within(labels, start, 0, 0)
   require settled_are_extended(labels, colors, start, booth, reserved, cost_of, but: none)
   require is_rival(steps, colors, start, end, booth, reserved, cost_of)
   claim any at in 0..labels.size {
-    is_within(labels, at, total_cost(steps)) and (at == end or not is_settled(labels, at))
+    is_within(labels, at, total_cost(steps), steps.size)
+      and (at == end or not is_settled(labels, at))
   }
 
   decreases steps.size
@@ -220,8 +233,8 @@ proof fn crosses_the_frontier(
   }
 }
 
-// No path to a color costs less than its label, and if it has no label, there's no path.
-spec fn is_cheapest(
+// No path to a color is better than its label, and if it has no label, there's no path.
+spec fn is_best(
   end: Int,
   labels: [Label?],
   colors: [Color],
@@ -232,13 +245,13 @@ spec fn is_cheapest(
 ) -> Bool {
   every other: List<Step> {
     if is_rival(other, colors, start, end, booth, reserved, cost_of) {
-      is_within(labels, end, total_cost(other))
+      is_within(labels, end, total_cost(other), other.size)
     }
   }
 }
 
-// A color's label is the cheapest once no unsettled color is nearer.
-proof fn finds_the_cheapest(
+// A color's label is the best once no unsettled color is nearer.
+proof fn finds_the_best(
   end: Int,
   labels: [Label?],
   colors: [Color],
@@ -247,17 +260,19 @@ proof fn finds_the_cheapest(
   reserved: Set<Text>,
   cost_of: fn(Color, Color, Purge) -> Cost?,
 ) {
-  require labels.size == colors.size, has_distinct_names(colors), is_within(labels, start, 0)
+  require labels.size == colors.size, has_distinct_names(colors), is_within(labels, start, 0, 0)
   require settled_are_extended(labels, colors, start, booth, reserved, cost_of, but: none)
   require every at in 0..labels.size {
-    if labels[at] is some(label) and not label.is_settled { is_within(labels, end, label.total) }
+    if labels[at] is some(label) and not label.is_settled {
+      is_within(labels, end, label.total, label.step_count)
+    }
   }
 
-  claim is_cheapest(end, labels, colors, start, booth, reserved, cost_of)
+  claim is_best(end, labels, colors, start, booth, reserved, cost_of)
 
   prove every other: List<Step> {
     if is_rival(other, colors, start, end, booth, reserved, cost_of) {
-      is_within(labels, end, total_cost(other))
+      is_within(labels, end, total_cost(other), other.size)
     }
   } by {
     crosses_the_frontier(other, end, labels, colors, start, booth, reserved, cost_of)
