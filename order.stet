@@ -44,6 +44,7 @@ fn cheapest_order(waves: [Wave], shift: Shift, changeovers: Changeovers) -> List
 
   var order = List<Job>(), in_line: Str = shift.start
   for at, wave in waves {
+    // The order keeps the rules so far, and holds the jobs of the earlier waves.
     invariant is_partial_order(order, shift.jobs)
     invariant has_run_waves(order, waves, at)
     invariant in_line == last_color(order, shift)
@@ -53,10 +54,10 @@ fn cheapest_order(waves: [Wave], shift: Shift, changeovers: Changeovers) -> List
     // A table takes up to 32 MB and there's no limit on waves, so each is made again, and not kept.
     to_finish = costs_to_finish(wave, after[at], changeovers)
     var left = wave.all_batches()
-    proof begins_a_wave(order, waves, at, shift.jobs)
+    proof begins_a_wave(order, waves, at, shift.jobs)  // None of its batches has run yet.
     while left != 0 {
-      invariant is_partial_order(order, shift.jobs)
-      invariant is_running_wave(order, waves, at, left)
+      invariant is_partial_order(order, shift.jobs)      // It still keeps the rules,
+      invariant is_running_wave(order, waves, at, left)  // and holds each batch that isn't left.
       invariant in_line == last_color(order, shift)
       invariant least
         == plus(cost_of_jobs(order, shift, changeovers), least_left(in_line, at, left, outlook))

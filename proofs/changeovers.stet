@@ -212,20 +212,11 @@ proof fn prices_plans_alike(
     }
   }
 
+  // A rival in the table is a rival on the sheet, so a changeover that's best there is best in
+  // both.
   prove every steps: List<Step> {
     if is_best_on_sheet(steps, shift, sheet) {
       is_best_changeover(steps, shift, sheet.colors, cost_of)
-    }
-  } by {
-    if steps.size > 0 {
-      (from, to) = (steps[0].from.name, steps[steps.size - 1].to.name)
-      prove every other: PurgePath {
-        if is_changeover(other, from, to, shift, sheet.colors) {
-          is_priced_alike(other.steps, sheet, cost_of)
-        }
-      } by {
-        prices_paths_alike(other, from, to, sheet, shift, cost_of)
-      }
     }
   }
 }

@@ -63,7 +63,6 @@ proof fn adds_one_changeover(
   decreases batch.size
 
   earlier = batch[..batch.size - 1]
-  prove changeover_cost(color, color, changeovers) == 0
   if batch.size > 1 {
     adds_one_changeover(order, earlier, color, shift, changeovers)
   }
@@ -82,8 +81,9 @@ proof fn pays_for_a_batch(
     changeover_cost(last_color(order, shift), wave.batches[next].color, changeovers),
   )
 
-  // The batch holds a booked job, so there's a search from its color.
   batch = wave.batches[next]
+
+  // The batch holds a booked job, so there's a search from its color.
   prove shift.jobs.has(batch.jobs[0])
   adds_one_changeover(order, batch.jobs, batch.color, shift, changeovers)
 }
@@ -282,7 +282,6 @@ proof fn no_changeovers_are_cheaper(plan: ShiftPlan, shift: Shift, changeovers: 
   claim is_at_most(cost_of_order(running_order(plan), shift, changeovers), total_of(plan))
 
   order = running_order(plan)
-  prove every job in order { shift.jobs.has(job) }
   prove every at in 0..order.size {
     is_at_most(
       changeover_cost(color_before(at, plan.jobs, shift), order[at].color, changeovers),
