@@ -1,13 +1,15 @@
 # A helper for the scripts here. It makes a program that adds this package as README.md says to, and
-# moves into that program's folder, which is removed when the script ends.
+# moves into that program's folder, which is removed when the script ends. It's a command, unless
+# the script has set `starter` to another kind that `stet new` knows.
 
 package=$PWD
 scratch=$(mktemp -d)
 trap 'rm -rf "$scratch"' EXIT
 
-stet new "$scratch/planner" tool empty
+stet new "$scratch/planner" ${starter:-tool empty}
 cd "$scratch/planner"
 stet add "$package" paint/purgepath
+program=src/main.stet
 
 # Adds the limit that README.md recommends for a production program.
 ban_opt_outs() {
@@ -18,12 +20,19 @@ ban_opt_outs() {
 
 give_up() {
   echo "$1" >&2
-  cat src/main.stet "$scratch/report" >&2
+  cat "$program" "$scratch/report" >&2
   exit 1
 }
 
 expect_accepted() {
   stet check >"$scratch/report" 2>&1 || give_up "this program should be accepted"
+}
+
+# expect_readme_to_say WORDS: wherever its lines are broken.
+expect_readme_to_say() {
+  tr -s '\n ' ' ' <"$package/README.md" | grep -qF "$1" && return
+  echo "README.md should say: $1" >&2
+  exit 1
 }
 
 # expect_refused CODE: that's the code of the compiler's error.
