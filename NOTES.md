@@ -20,7 +20,9 @@
    same has fewer steps. A step with no purge counts as a step.
 5. A path never visits the same color twice.
 6. I'm told that a color can't be reached exactly when there's no path to it.
-7. Looking up a cost changes nothing.
+7. Looking up a cost changes nothing. In a command or a server, a lookup that would is refused. A
+   web page isn't checked for this. Nor are a model's vars, code in another language or a test's
+   fake. There it's the author who has to keep the lookup from changing anything.
 8. A call asks for each price at most once. If the table is changing, "the table" in rules 2, 4 and
    6 is the prices that it gave during the call. The same goes for a whole shift, in rules 9 to 11.
 9. A shift's plan runs every job exactly once, in wave order, and can be run as it stands, with a
@@ -33,8 +35,8 @@
 ## Other rules
 - Decided: a color is just dark or light. Black to navy needs no full purge if both are dark.
 - Decided: any color may be a flush color, unless a shift reserves it.
-- Decided: the lookup can't change anything, so prices in a database or a web service are loaded
-  first.
+- Decided: in a command or a server, the lookup can't query a database or a web service, so such
+  prices are loaded first. In a web page, it may ask a web service.
 - Names are compared exactly, so "White" and "white" are different colors.
 - The path from a color to itself has no steps and costs 0, whatever the table says.
 - A price applies only in its own direction.
@@ -45,8 +47,9 @@
 - A change between two colors of one family is a step with no purge, in either direction, unless
   rule 1 forbids it. It's chosen over any purge between the two, so their prices aren't asked for.
 - A color that's passed through with no purge is a flush color like any other.
-- A family name is blank if it's empty or only white space. That includes tabs, line breaks, no-break
-  spaces and zero-width characters, such as a byte-order mark. The palette keeps it as it was given.
+- A family name is blank if it's empty or only white space. That includes tabs, line breaks,
+  no-break spaces and zero-width ones, such as a byte-order mark. The palette keeps it as it was
+  given.
 - Two colors of one family are still two colors, also for a wave's limit of 16.
 - A lookup is only asked about full and partial purges.
 - A shift's jobs of one color in one wave run back to back, in booked order.

@@ -212,16 +212,37 @@ colors. There's no limit on jobs or waves.
 
 ## The lookup
 `cost_of` returns the price of one direct purge, as a whole number from 0 up, in any unit. It may
-read a live table, and the compiler refuses one that changes it. If it fails, the call fails in the
-same way, so return none only for a purge that the line can't do.
-
-The table may be in memory, in a file or behind a `readonly` port. **The lookup can't query Postgres
-or a web service,** even through a port of your own, since Stet doesn't count those calls as
-`readonly`. Load such prices into a Map before the call, and have the lookup read that.
+read a live table, and must not change it. If it fails, the call fails in the same way, so return
+none only for a purge that the line can't do.
 
 A call asks for each price at most once and keeps none for later, so its answer is right for the
 prices that it was given. With n colors, a path takes at most n × (n − 1) lookups. A shift
 reads the whole table first, however few jobs it has, which takes up to 2 × n × (n − 1).
+
+### In a command or a server
+The compiler refuses a lookup that changes its table or a variable, apart from the cases under
+[Elsewhere](#elsewhere). The table may be in memory, in a file or behind a `readonly` port. **The
+lookup can't query Postgres or a web service,** even through a provider of your own, since Stet
+doesn't count those calls as `readonly`. Load such prices into a Map before the call, and have the
+lookup read that.
+
+### In a web page
+**The page's author has to keep the lookup from changing anything.** A web page isn't checked for
+this: the compiler accepts a lookup that edits one of the page's vars, changes the document or sends
+any request by `web.send`, even a DELETE. If a lookup removed each price that it read, the next call
+would find no path. The compiler does refuse a write to `Storage`, and a service's operation that's
+declared as a write.
+
+In a web page, the lookup may ask a web service, if you `await` it. That's a request for each price,
+so it's usually better to load the table first.
+
+### Elsewhere
+In these cases too, it's up to you to keep the lookup from changing anything:
+- The vars of a terminal program's model aren't protected either. That goes for the vars of any code
+  that a `ui` line in package.stet covers.
+- If code in another language answers a port, Stet takes your word that it's `readonly`. That code
+  could query a web service, or change the table.
+- A test's fake may change itself.
 
 ## What's proved
 These are proved of both path functions, for any palette and whatever the lookup answers, even if it
@@ -276,10 +297,13 @@ table, a changing one and one that's waited for. To have a rule proved for your 
 on your function that calls this package.
 
 ## What's checked in other ways
-The compiler refuses a lookup that changes its table or a variable, one that queries Postgres or a
-web service, and the test-booth function in a program that bans opt-outs. test/misuse.sh and
-test/remote_table.sh try those in a user's project. The compiler also checks that the package offers
-no way into its search but `cheapest_path`, `plan_shift` and the test-booth function.
+The compiler checks a lookup only as far as [The lookup](#the-lookup) says. test/misuse.sh and
+test/remote_table.sh try that in a user's command, test/page_lookups.sh in a web page, and
+test/model_lookups.sh in a model.
+
+The compiler refuses the test-booth function in a program that bans opt-outs, which test/misuse.sh
+tries too. It also checks that the package offers no way into its search but `cheapest_path`,
+`plan_shift` and the test-booth function.
 
 A price that may be negative is checked at run time, and panics in your lookup, where it becomes a
 `Cost`.

@@ -75,7 +75,8 @@ pub fn Palette.new(take colors: List<Color>) -> Palette fails DuplicateColor {
 //
 // cost_of returns the price of one direct purge, or none if the line can't do it. It's asked for
 // each price at most once in a call, so it may read a table that's changing. If it fails, so does
-// this call.
+// this call. It must change nothing. README.md says where the compiler can't check that, as in a
+// web page.
 pub fn Palette.cheapest_path<E>(
   self,
   from: Str,

@@ -1,5 +1,5 @@
 #!/bin/sh
-# What the compiler has to refuse in a user's program. Each misuse is one change away from a program
+# What the compiler has to refuse in a user's command. Each misuse is one change away from a program
 # that's accepted, so it can't be refused for some other reason.
 set -eu
 . test/user_project.sh

@@ -29,7 +29,11 @@ var quotes: List<Text> = []
 fn price(key: Str) -> Cost? { $2 }
 
 fn quote() {
-  palette = Palette.new([Color { name: "black", shade: :dark }, Color { name: "white", shade: :light }])
+  palette = Palette.new([
+    Color { name: "black", shade: :dark },
+    Color { name: "white", shade: :light },
+  ])
+
   found = $await palette.$1($arguments, (a, b, _) => $await price("{a.name}>{b.name}"))
   @quotes.push(if found is some(answer) { "{answer.cost}" } else { "unreachable" })
 }

@@ -1,6 +1,6 @@
 #!/bin/sh
-# As README.md says, a lookup can't query a database or a web service, but the planner can do that
-# first and look up what it loaded.
+# As README.md says, a command's lookup can't query a database or a web service, but the planner can
+# do that first and look up what it loaded.
 set -eu
 . test/user_project.sh
 
