@@ -285,3 +285,14 @@ test "planners that share a changing table each plan at one set of prices"
   (earlier, later) = ("A 5, B 10, C 5 = 20", "A 7, B 10, C 7 = 24")
   expect plans.map(describe) == [earlier, earlier, later, later]
 }
+
+fn plan_slowly(shift: Shift) -> ShiftPlan? {
+  shop().plan_shift(shift, (from, to, purge) => {
+    _ = tasks.sleep(1s)
+    listed(from.name, to.name, purge)
+  })
+}
+
+test "a shift that runs out of time still gets its whole plan, if its lookup answers" {
+  expect tasks.within(10s, () => plan_slowly(five_jobs())) == :cut_short(plan(five_jobs()))
+}
