@@ -286,6 +286,11 @@ test "planners that share a changing table each plan at one set of prices"
   expect plans.map(describe) == [earlier, earlier, later, later]
 }
 
+fn two_waves() -> Shift {
+  jobs: List<Job> = [job("A", "white", 2), job("B", "gray"), job("C", "black")]
+  Shift { start: "white", jobs, closing: "red", reserved: ["gray"] }
+}
+
 fn plan_slowly(shift: Shift) -> ShiftPlan? {
   shop().plan_shift(shift, (from, to, purge) => {
     _ = tasks.sleep(1s)
@@ -293,6 +298,26 @@ fn plan_slowly(shift: Shift) -> ShiftPlan? {
   })
 }
 
+// The lookup is asked for 51 prices, so the deadline passes during each of them in turn.
 test "a shift that runs out of time still gets its whole plan, if its lookup answers" {
-  expect tasks.within(10s, () => plan_slowly(five_jobs())) == :cut_short(plan(five_jobs()))
+  shift = each(five_jobs(), two_waves())
+  time_limit = 500ms + 1s * each(0..51)
+  expect plan(shift) is not none
+  expect tasks.within(time_limit, () => plan_slowly(shift)) == :cut_short(plan(shift))
+}
+
+test "a shift that's canceled still gets its whole plan, if its lookup answers" {
+  shift = each(five_jobs(), two_waves())
+  delay = 500ms + 1s * each(0..51)
+  (_, outcome) =
+    tasks.race(() => tasks.sleep(delay), () => (plan_slowly(shift), tasks.is_canceled()))
+  expect outcome == (plan(shift), true)
+}
+
+test "a lookup that gives up at the deadline fails the shift, and there's no part of a plan" {
+  time_limit = 500ms + 1s * each(0..51)
+  expect tasks.within(time_limit, () => shop().plan_shift(two_waves(), (from, to, purge) => {
+    if tasks.sleep(1s) is not :woke { fail Offline {} }
+    listed(from.name, to.name, purge)
+  })) fails Offline {}
 }
