@@ -31,6 +31,10 @@
 11. I'm told that a shift has no plan exactly when none keeps the rules.
 12. A step with no purge costs 0, and only ever joins two colors that name the same family. A blank
     name is no family.
+13. I never get part of a path or a plan. A deadline or a cancel doesn't stop a call whose lookup
+    goes on answering. If the calling code is itself ended, as by a limit on CPU time or a page's
+    `race`, there's no answer.
+14. What I'm told about lookups and deadlines is true wherever the package can be used.
 
 ## Other rules
 - Decided: a color is just dark or light. Black to navy needs no full purge if both are dark.

@@ -244,6 +244,23 @@ In these cases too, it's up to you to keep the lookup from changing anything:
   could query a web service, or change the table.
 - A test's fake may change itself.
 
+## Deadlines
+**A deadline or a cancel doesn't stop a path or a shift.** If the lookup goes on answering, the call
+runs to its end, and gives the same whole answer as it would with no deadline. That may be long
+afterward: 40 waves of 16 colors take several seconds, even inside `tasks.within(100ms, …)`. If the
+call never waited, `within` even reports it as `:whole`.
+
+A deadline does interrupt the lookup's own waits. To give up then, have the lookup fail, and not
+return none. That's no help once a shift has read its prices and is ordering its waves.
+
+You never get part of an answer, but you get none at all if the calling code is itself ended:
+- A limit on CPU time does that, as in `tasks.isolated`. A server's request has one, of 250 ms by
+  default, so raise it for a large shift.
+- A page that stops its own code does end the call, as by a `race` or by restarting an action, but
+  only while the lookup waits. Otherwise the page is frozen until the call returns. A page's
+  `calls.with_timeout` is a deadline, and just interrupts the lookup's requests.
+- A caller in another language may abort the call that it made.
+
 ## What's proved
 These are proved of both path functions, for any palette and whatever the lookup answers, even if it
 waits, it fails or its prices change during the call:
@@ -310,7 +327,8 @@ A price that may be negative is checked at run time, and panics in your lookup, 
 
 These are only tested:
 - That a call ends when its lookup waits, and that several planners can share one table.
-- That a path's call carries on after a cancel or a deadline, for as long as its lookup answers.
+- That a path or a shift carries on after a cancel or a deadline, for as long as its lookup answers.
+- That a limit on CPU time stops a shift, and that a page's `race` stops any of the calls.
 - That a negative price panics, in a path's lookup.
 - That a full purge wins over a partial one at the same price, and which of a shift's orders wins a
   tie.

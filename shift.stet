@@ -40,7 +40,8 @@ TooManyColors is Shown {
 // of one color in one wave run back to back, in booked order. Of orders that cost the same, it
 // takes the one whose first job was booked earliest, then whose second was, and so on.
 //
-// cost_of is as for cheapest_path, and is asked for each price at most once in the whole call.
+// cost_of is as for cheapest_path, and is asked for each price at most once in the whole call. A
+// deadline or a cancel doesn't stop the call, for as long as cost_of answers.
 pub fn Palette.plan_shift<E>(
   self,
   shift: Shift,
