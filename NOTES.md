@@ -1,14 +1,7 @@
 # Notes
 
 ## Open questions
-- May a dark color go to a light one of its own family with no purge? The ticket on families says
-  that relatives need none, but doesn't mention shades or lift rule 1. So rule 1 wins: that one
-  change still takes a full purge, at the table's price, except in a test booth. From the light
-  color to the dark one there's no purge.
-- Does any planner's lookup take a `Color` apart by a pattern that lists every field? Today's
-  lookups must work unedited, but the compiler will ask for `..` in such a pattern, now that a color
-  has a `family`. The only way round that is to list the families apart from the colors, and the
-  ticket has each color name its own.
+None.
 
 ## Rules that must always hold
 1. No trace of a dark color reaches a light one: every dark-to-light step is a full purge, unless
@@ -50,6 +43,9 @@
   outside a test booth. It isn't treated as a full purge at the partial one's price.
 - A change between two colors of one family is a step with no purge, in either direction, unless
   rule 1 forbids it. It's chosen over any purge between the two, so their prices aren't asked for.
+- Decided: from dark to light within a family takes a full purge, outside a test booth.
+- Decided: the family is part of a color. A lookup that takes a color apart has to allow for it, and
+  a table is keyed by name or by the palette's own colors.
 - A color that's passed through with no purge is a flush color like any other.
 - A family name is blank if it's empty or only white space. That includes tabs, line breaks,
   no-break spaces and zero-width ones, such as a byte-order mark. The palette keeps it as it was
@@ -66,3 +62,5 @@
 - Jobs' names are compared exactly too.
 - Decided: a wave's number may be 0 or negative, a color may be reserved twice, and a shift may read
   the whole table first.
+- Decided: a shift's speed is only promised for 500 jobs in four waves of 16 colors, on 200 colors
+  with every pair priced. That has to stay under five seconds.

@@ -339,6 +339,7 @@ These are only tested:
 - That the examples above print what's shown, and that a path through 2,000 colors is found.
 - That 500 jobs in four waves of 16 colors, on 200 colors with every pair priced, are planned in
   under five seconds. It took about 0.6 s, and each further wave of 16 colors adds about 0.15 s.
+  No speed is promised for a larger shift or palette.
 
 Both path functions are also compared with a model that tries every path, and `plan_shift` with one
-that tries every order.
+that tries every order. All three are compared with a third, for cost and steps, on 30 colors.
