@@ -1,44 +1,40 @@
 // A family name that's empty, or only white space, names no family. Most cases are the owner's.
 
 import purgepath { Palette }
-import ./all_calls { Call, Shop, dark, full, light, partial }
+import ./helpers/shop { Call, Shop, dark, full, light, partial }
 
 const blanks: List<Text> = ["", "  ", "\t", " \r\n", "\u{a0}", "\u{3000}", "\u{200b}", "\u{feff}"]
 
 fn white_and_yellow(ours: Text, theirs: Text) -> Shop {
-  Shop {
-    colors: [light("white", ours), light("yellow", theirs)],
-    prices: [partial("white", "yellow", 20)],
-  }
+  Shop.new([light("white", ours), light("yellow", theirs)], [partial("white", "yellow", 20)])
 }
 
 test "two colors with a blank family need a purge" {
   (call, blank) = (each(Call.all), each(blanks))
   shop = white_and_yellow(blank, blank)
-  expect shop.answers(call, "white", "yellow") == ["partial purge to yellow 20 = 20"]
+  expect shop.answers(call, "white", "yellow") == ["white>yellow partial 20 = 20"]
   expect shop.answers(call, "yellow", "white") == ["unreachable"]
 }
 
 test "any other family name is compared exactly, with its spaces" {
   call = each(Call.all)
   related = white_and_yellow(" whites", " whites")
-  expect related.answers(call, "white", "yellow") == ["no purge to yellow 0 = 0"]
-  expect related.answers(call, "yellow", "white") == ["no purge to white 0 = 0"]
+  expect related.answers(call, "white", "yellow") == ["white>yellow no 0 = 0"]
+  expect related.answers(call, "yellow", "white") == ["yellow>white no 0 = 0"]
 
   unrelated = white_and_yellow(" whites", "whites")
-  expect unrelated.answers(call, "white", "yellow") == ["partial purge to yellow 20 = 20"]
+  expect unrelated.answers(call, "white", "yellow") == ["white>yellow partial 20 = 20"]
   expect unrelated.answers(call, "yellow", "white") == ["unreachable"]
 }
 
 test "a blank family doesn't spare a test booth its purge" {
-  shop = Shop {
-    colors: [dark("black", ""), light("white", "")],
-    prices: [partial("black", "white", 15), full("black", "white", 90)],
-  }
+  shop = Shop.new(
+    [dark("black", ""), light("white", "")],
+    [partial("black", "white", 15), full("black", "white", 90)],
+  )
 
-  expect shop.answers(:test_booth, "black", "white") == ["partial purge to white 15 = 15"]
-  expect shop.answers(each(Call.path, Call.shift), "black", "white")
-    == ["full purge to white 90 = 90"]
+  expect shop.answers(:test_booth, "black", "white") == ["black>white partial 15 = 15"]
+  expect shop.answers(each(Call.path, Call.shift), "black", "white") == ["black>white full 90 = 90"]
 }
 
 test "a color with a blank family is given back as it was given" {
