@@ -1,14 +1,10 @@
 // The lookup may read a table that changes, or fails, while a path is being chosen.
 
-import purgepath { Color, Cost, Palette, Purge, PurgePath, UnknownColor }
+import purgepath { Color, Cost, Purge, PurgePath, UnknownColor }
 import sim
 import tasks
-
-data Offline {}
-
-port Prices {
-  quote(from: Text, to: Text, purge: Purge) readonly -> Cost? fails Offline
-}
+import ./helpers/live_table { Market, Offline, Prices, quote, quote_slowly }
+import ./helpers/shop { Call, Shop, dark, full, light, partial, path_calls }
 
 // Gives each of its answers once, whatever it's asked, and then goes offline.
 type Ticker { answers: List<u8?>, given: Map<(Text, Text, Purge), Cost?> = Map() }
@@ -22,39 +18,31 @@ Ticker is Prices {
   }
 }
 
-fn shop() -> Palette {
-  Palette.new([
-    Color { name: "black", shade: :dark },
-    Color { name: "navy", shade: :dark },
-    Color { name: "gray", shade: :light },
-    Color { name: "white", shade: :light },
-  ])
+// Black to white costs 30, or through gray, 10 and then the given price. Both purges cost the same.
+fn four_colors(gray_to_white: Cost = 5) -> Shop {
+  Shop.new(
+    [dark("black"), dark("navy"), light("gray"), light("white")],
+    [
+      full("black", "white", 30),
+      partial("black", "white", 30),
+      full("black", "gray", 10),
+      partial("black", "gray", 10),
+      full("gray", "white", gray_to_white),
+      partial("gray", "white", gray_to_white),
+    ],
+  )
 }
-
-type Booth = production | sample_panels
-
-fn Booth.plan<E>(
-  self,
-  from: Str,
-  to: Str,
-  cost_of: readonly fn(Color, Color, Purge) -> Cost? fails E,
-) -> PurgePath? {
-  match self {
-    :production => shop().cheapest_path(from, to, cost_of)
-    :sample_panels => shop().cheapest_path_for_test_booth(from, to, cost_of)
-  }
-}
-
-fn quote(from: Color, to: Color, purge: Purge) -> Cost? { Prices.quote(from.name, to.name, purge) }
 
 // The ticker has enough answers for every price between two of the four colors.
 test "each price is asked for once, and the path is the one for the prices that were given" (
-  booth: Booth,
   answers: [u8?; 24],
 ) with Prices = Ticker { answers: answers.list() } {
-  live = booth.plan("black", "white", quote)
+  call = each(path_calls)
+  palette = four_colors().palette()
+  live = call.path_in(palette, "black", "white", quote)
   given = copy Prices.given
-  fixed = booth.plan(
+  fixed = call.path_in(
+    palette,
     "black",
     "white",
     (a, b, purge) => given.get((a.name, b.name, purge)) else panic("a new question"),
@@ -66,26 +54,28 @@ test "each price is asked for once, and the path is the one for the prices that 
 // When every purge is free, the search settles each color in turn, and the last one is white.
 test "the worst case takes n × (n − 1) lookups"
     with Prices = Ticker { answers: List<u8?>.filled(24, 0) } {
-  expect Booth.sample_panels.plan("black", "white", quote)?.cost == 0
+  expect Call.test_booth.path_in(four_colors().palette(), "black", "white", quote)?.cost == 0
   expect Prices.given.size == 4 * 3
 }
 
 test "staying on a color, or naming an unknown one, asks for no price"
     with Prices = Ticker { answers: [] } {
-  booth = each(Booth.all)
-  expect booth.plan("navy", "navy", quote) == PurgePath { steps: [], cost: 0 }
-  expect booth.plan("teal", "navy", quote) fails UnknownColor { name: "teal" }
-  expect booth.plan("navy", "teal", quote) fails UnknownColor { name: "teal" }
+  call = each(path_calls)
+  palette = four_colors().palette()
+  expect call.path_in(palette, "navy", "navy", quote) == PurgePath { steps: [], cost: 0 }
+  expect call.path_in(palette, "teal", "navy", quote) fails UnknownColor { name: "teal" }
+  expect call.path_in(palette, "navy", "teal", quote) fails UnknownColor { name: "teal" }
   expect Prices.quote never called
 }
 
 // Production makes fewer lookups, since it never asks for a partial purge from dark to light.
 test "a lookup that fails is reported at once, and isn't taken for a missing price"
     with Prices = Ticker { answers: [] } {
-  booth = each(Booth.all)
-  answer_count = each(0..if booth == :production { 8 } else { 12 })
+  call = each(path_calls)
+  palette = four_colors().palette()
+  answer_count = each(0..if call == :path { 8 } else { 12 })
   Prices.answers = List<u8?>.filled(answer_count, 1)
-  expect booth.plan("black", "white", quote) fails Offline {}
+  expect call.path_in(palette, "black", "white", quote) fails Offline {}
   expect Prices.quote.calls.size == answer_count + 1
 }
 
@@ -105,48 +95,31 @@ fn fetch_price(from: Color, to: Color, _purge: Purge) -> Cost? {
 }
 
 test "a lookup may wait for its table" with RemotePrices = FlatRate {} {
-  booth = each(Booth.all)
-  expect booth.plan("black", "white", fetch_price)?.cost == 7
+  call = each(path_calls)
+  palette = four_colors().palette()
+  expect call.path_in(palette, "black", "white", fetch_price)?.cost == 7
 
   RemotePrices.fetch.answer_next(:timed_out)
-  expect booth.plan("black", "white", fetch_price) fails Offline {}
-}
-
-// Black to white costs 30, or through gray, 10 and then a price that changes.
-shared type Market { gray_to_white: Cost }
-
-Market is Prices {
-  fn quote(self, from: Text, to: Text, _purge: Purge) -> Cost? fails Offline {
-    match (from[..], to[..]) {
-      ("black", "white") => 30
-      ("black", "gray") => 10
-      ("gray", "white") => @gray_to_white
-      else => none
-    }
-  }
-}
-
-fn quote_slowly(from: Color, to: Color, purge: Purge) -> Cost? {
-  _ = tasks.sleep(1s)
-  quote(from, to, purge)
+  expect call.path_in(palette, "black", "white", fetch_price) fails Offline {}
 }
 
 test "planners that share a table each get the cheapest path for the price that they saw"
-    with Prices = Market { gray_to_white: 5 } {
-  booth = each(Booth.all)
+    with Prices = Market { shop: four_colors() } {
+  call = each(path_calls)
+  palette = four_colors().palette()
   sim.set_max_delay(100ms)
   (_, paths) = simulate(
     only: [],
     () => tasks.all(
       () => {
         _ = tasks.sleep(20s)
-        Prices.gray_to_white = 25
+        Prices.shop = four_colors(gray_to_white: 25)
       },
       // A search takes up to 10 s. The last two are under way when the price rises, and have yet to
       // ask for it.
       () => tasks.map([0s, 1s, 16s, 17s], delay => {
         _ = tasks.sleep(delay)
-        booth.plan("black", "white", quote_slowly)
+        call.path_in(palette, "black", "white", quote_slowly)
       }),
     ),
   )
@@ -157,34 +130,39 @@ test "planners that share a table each get the cheapest path for the price that 
 
 // The search finds the direct purge first, and would return that if it gave up early.
 test "a search that runs out of time still gets the cheapest path, if its lookup answers"
-    with Prices = Market { gray_to_white: 5 } {
-  booth = each(Booth.all)
+    with Prices = Market { shop: four_colors() } {
+  call = each(path_calls)
+  palette = four_colors().palette()
   time_limit = 500ms + 1s * each(0..8)
-  outcome = tasks.within(time_limit, () => booth.plan("black", "white", quote_slowly)?.cost)
+  outcome =
+    tasks.within(time_limit, () => call.path_in(palette, "black", "white", quote_slowly)?.cost)
   expect outcome == :cut_short(15)
 }
 
 test "a search that's canceled still gets the cheapest path, if its lookup answers"
-    with Prices = Market { gray_to_white: 5 } {
-  booth = each(Booth.all)
+    with Prices = Market { shop: four_colors() } {
+  call = each(path_calls)
+  palette = four_colors().palette()
   delay = 500ms + 1s * each(0..8)
   (_, outcome) = tasks.race(
     () => tasks.sleep(delay),
-    () => (booth.plan("black", "white", quote_slowly)?.cost, tasks.is_canceled()),
+    () => (call.path_in(palette, "black", "white", quote_slowly)?.cost, tasks.is_canceled()),
   )
 
   expect outcome == (15, true)
 }
 
-fn plan_at_flat_rate(booth: Booth, price: Int) -> i128? {
-  tasks.isolated(() => booth.plan("black", "white", (_, _, _) => price)?.cost)
+fn plan_at_flat_rate(call: Call, price: Int) -> i128? {
+  tasks.isolated(
+    () => call.path_in(four_colors().palette(), "black", "white", (_, _, _) => price)?.cost
+  )
 }
 
 test "a negative price panics, and never becomes a path's cost" {
-  booth = each(Booth.all)
+  call = each(path_calls)
   sim.allow_panics(1)
-  expect plan_at_flat_rate(booth, 0) == 0
-  expect plan_at_flat_rate(booth, each(-1, Int.min_value())) fails tasks.StopReport {
+  expect plan_at_flat_rate(call, 0) == 0
+  expect plan_at_flat_rate(call, each(-1, Int.min_value())) fails tasks.StopReport {
     reason: :panic,
     ..,
   }
