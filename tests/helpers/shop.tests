@@ -93,3 +93,11 @@ pub fn describe(found: PurgePath?) -> Text {
   steps = path.steps.map(step => "{step.from.name}>{step.to.name} {step.purge.name} {step.cost}")
   "{steps.join(", ")} = {path.cost}"
 }
+
+// Each job's name and the cost of its changeover, and then the total.
+pub fn describe_plan(found: ShiftPlan?) -> Text {
+  plan = found else return "no plan"
+  var parts = plan.jobs.map(planned => "{planned.job.name} {planned.changeover.cost}")
+  if plan.closing is some(path) { parts.push("close {path.cost}") }
+  "{parts.join(", ")} = {plan.cost}"
+}
