@@ -1,20 +1,14 @@
 // The worst case for the search: every pair of colors has a price, every label keeps improving, and
 // the cheapest path goes through all of the colors.
 
-import purgepath { Color, Cost, Palette }
+import purgepath { Color, Palette }
+import ./distance_prices { squared_distance }
 
 const color_count = 2000
 
-// A color's name is its number, and a purge costs the square of the distance between the two.
-fn price(from: Color, to: Color) -> Cost? {
-  a = try u16.of(try from.name.to_int())
-  b = try u16.of(try to.name.to_int())
-  (Int(a) - b) * (Int(a) - b)
-}
-
 fn visits_every_color(colors: List<Color>, cost: Int) -> Bool {
   palette = Palette.new(colors)
-  found = palette.cheapest_path("0", "{color_count - 1}", (from, to, _) => price(from, to))
+  found = palette.cheapest_path("0", "{color_count - 1}", squared_distance)
   found is some(path) and path.steps.size == color_count - 1 and path.cost == cost
 }
 

@@ -1,19 +1,12 @@
 // The size that the owner asked for: 500 jobs in four waves of 16 colors, on 200 colors with every
 // pair priced, in under five seconds, with and without families. Then a shift with very many waves.
 
-import purgepath { Color, Cost, Job, Palette, Shift }
-
-// A color's name is its number, and a purge costs the square of the distance between the two. So a
-// changeover goes through every color in between, and costs the distance.
-fn price(from: Color, to: Color) -> Cost? {
-  a = try u16.of(try from.name.to_int())
-  b = try u16.of(try to.name.to_int())
-  (Int(a) - b) * (Int(a) - b)
-}
+import purgepath { Color, Job, Palette, Shift }
+import ./distance_prices { squared_distance }
 
 fn is_planned_in_time(palette: Palette, shift: Shift, cost: Int) -> Bool {
   began = Clock.monotonic()
-  found = palette.plan_shift(shift, (from, to, _) => price(from, to))
+  found = palette.plan_shift(shift, squared_distance)
   elapsed = Clock.monotonic() - began
   Log.line("{shift.jobs.size} jobs cost {found?.cost else -1}, and took {elapsed} to plan")
   found is some(plan) and plan.jobs.size == shift.jobs.size and plan.cost == cost and elapsed < 5s

@@ -2,53 +2,51 @@
 // there were families. A tie between two paths may go another way, so the steps aren't pinned.
 
 import codec
-import purgepath { Color, Cost, Job, Palette, Purge, PurgePath, Shift }
+import purgepath { Color, Purge, PurgePath, Shift }
 import random
 import sha256
+import ./helpers/shop { Shop, Table, job, path_calls }
 
-fn describe(found: PurgePath?) -> Text {
+fn describe_cost(found: PurgePath?) -> Text {
   if found is some(path) { "{path.cost};" } else { "none;" }
 }
 
 // Every path in one random shop, and one shift. The prices are low, so that ties are common.
+// The digest depends on each of these draws, so they aren't shared with the models'.
 fn answers_for(seed: u32) -> Text {
-  var rng = random.new(seed), prices = Map<(Color, Color, Purge), Cost>(), answers = ""
+  var rng = random.new(seed), prices = Table(), answers = ""
   colors = List.filled_by(7, i => Color {
     name: "{i}",
     shade: if rng.below(2) == 0 { :dark } else { :light },
   })
 
   for _ in 0..40 {
-    key = (colors[rng.below(7)], colors[rng.below(7)], Purge.all[rng.below(2)])
+    key = (colors[rng.below(7)].name, colors[rng.below(7)].name, Purge.all[rng.below(2)])
     prices[key] = rng.below(3)
   }
 
-  palette = Palette.new(colors)
+  shop = Shop { colors, prices }
   for from in colors {
     for to in colors {
-      job = palette.cheapest_path(from.name, to.name, (a, b, purge) => prices.get((a, b, purge)))
-      sample = palette.cheapest_path_for_test_booth(
-        from.name,
-        to.name,
-        (a, b, purge) => prices.get((a, b, purge)),
-      )
-      answers.add(describe(job) + describe(sample))
+      for call in path_calls {
+        answers.add(describe_cost(shop.path(call, from.name, to.name)))
+      }
     }
   }
 
   shift = Shift {
     start: "0",
-    jobs: List.filled_by(6, i => Job { name: "{i}", color: "{rng.below(7)}", wave: rng.below(2) }),
+    jobs: List.filled_by(6, i => job("{i}", "{rng.below(7)}", rng.below(2))),
     closing: "1",
     reserved: List.filled_by(2, _ => "{rng.below(7)}"),
   }
 
-  plan = palette.plan_shift(shift, (a, b, purge) => prices.get((a, b, purge))) else return answers
+  plan = shop.plan(shift) else return answers
   for planned in plan.jobs {
-    answers.add("{planned.job.name}: {describe(planned.changeover)}")
+    answers.add("{planned.job.name}: {describe_cost(planned.changeover)}")
   }
 
-  answers + describe(plan.closing)
+  answers + describe_cost(plan.closing)
 }
 
 // The digest was recorded from the last version that had no families.

@@ -1,20 +1,20 @@
 // Compares plan_shift with a model that tries every order of the jobs. The model gets each
-// changeover from cheapest_path, which model.tests checks, so their ties have to agree too.
+// changeover from cheapest_path, which path_model.tests checks, so their ties have to agree too.
 
-import purgepath { Color, Cost, Job, Palette, PlannedJob, Purge, PurgePath, Shift, ShiftPlan }
+import purgepath { Color, Job, PlannedJob, PurgePath, Shift, ShiftPlan }
 import random
+import ./helpers/random_shop { draw_shop, family_lists }
+import ./helpers/shop { Shop }
 
-type Table = Map<(Text, Text, Purge), Cost>
-
-data Shop { palette: Palette, prices: Table, shift: Shift }
+type ShiftModel { shop: Shop, shift: Shift }
 
 // A reserved color is taken out of the palette, unless the changeover starts or ends there.
-fn Shop.changeover(self, from: Str, to: Str) -> PurgePath? {
-  usable = @palette.colors.filter(color => {
+fn ShiftModel.changeover(self, from: Str, to: Str) -> PurgePath? {
+  usable = @shop.colors.filter(color => {
     color.name == from or color.name == to or not @shift.reserved.has(color.name)
   })
 
-  Palette.new(usable).cheapest_path(from, to, (a, b, purge) => @prices.get((a.name, b.name, purge)))
+  Shop { ..@shop, colors: usable }.path(:path, from, to)
 }
 
 fn is_same_batch(a: Job, b: Job) -> Bool { a.wave == b.wave and a.color == b.color }
@@ -41,7 +41,7 @@ fn all_orders(waiting: [Job], done: List<Job>) -> List<List<Job>> {
   orders
 }
 
-fn Shop.run(self, order: [Job]) -> ShiftPlan? {
+fn ShiftModel.run(self, order: [Job]) -> ShiftPlan? {
   var plan = ShiftPlan { jobs: [], closing: none, cost: 0 }
   for at, job in order {
     from = if at == 0 { @shift.start } else { order[at - 1].color }
@@ -56,7 +56,7 @@ fn Shop.run(self, order: [Job]) -> ShiftPlan? {
   plan
 }
 
-fn Shop.expect_agreement(self) {
+fn ShiftModel.expect_agreement(self) {
   var best: ShiftPlan? = none
   for order in all_orders(@shift.jobs, []) {
     plan = @run(order) else continue
@@ -64,25 +64,7 @@ fn Shop.expect_agreement(self) {
     best = plan
   }
 
-  expect @palette.plan_shift(@shift, (a, b, purge) => @prices.get((a.name, b.name, purge))) == best
-}
-
-// Low prices make ties and free purges common, and sparse tables make long paths and dead ends.
-fn draw_prices(edit rng: random.Rng, colors: [Color]) -> Table {
-  percent_listed = 25 + rng.below(70)
-  price_limit = [2, 5, 100, Int.max_value()][rng.below(4)]
-  var prices = Table()
-  for from in colors {
-    for to in colors {
-      for purge in Purge.all {
-        if rng.below(100) < percent_listed {
-          prices[(from.name, to.name, purge)] = rng.below(price_limit)
-        }
-      }
-    }
-  }
-
-  prices
+  expect @shop.plan(@shift) == best
 }
 
 fn draw_shift(edit rng: random.Rng, colors: [Color]) -> Shift {
@@ -101,21 +83,11 @@ fn draw_shift(edit rng: random.Rng, colors: [Color]) -> Shift {
   }
 }
 
+// A shift needs several changeovers, so its tables are fuller than a single path's.
 test "a shift gets the plan that trying every order would find" (seed: u32) {
-  families = each(List<Text>(), ["whites", "Whites", " whites"], ["whites", "", " \t\u{a0}"])
   var rng = random.new(seed)
-  colors = List.filled_by(1 + rng.below(6), i => Color {
-    name: "color {i}",
-    shade: if rng.below(2) == 0 { :dark } else { :light },
-    family: families.get(rng.below(4)),
-  })
-
-  prices = draw_prices(edit rng, colors)
+  shop = draw_shop(edit rng, each(family_lists), most_colors: 6, least_percent_listed: 25)
   for _ in 0..10 {
-    Shop {
-      palette: Palette.new(colors),
-      prices,
-      shift: draw_shift(edit rng, colors),
-    }.expect_agreement()
+    ShiftModel { shop, shift: draw_shift(edit rng, shop.colors) }.expect_agreement()
   }
 }
