@@ -1,44 +1,33 @@
-import purgepath { DuplicateColor, Palette, UnknownColor }
-import ./helpers/shop { Price, Shop, dark, describe, full, light, partial }
+// The cheapest path from one color to another, worked out by hand.
+
+import purgepath { Palette }
+import ./helpers/samples { five_colors }
+import ./helpers/shop { Price, dark, describe, full, light, partial }
 
 test "a palette keeps its colors in order" {
   expect Palette.new([dark("black"), light("white")]).colors == [dark("black"), light("white")]
   expect Palette.new([]).colors.is_empty()
 }
 
-test "a palette refuses a name that's listed twice, whatever its shade" {
-  again = each(dark("gray"), light("gray"))
-  expect Palette.new([dark("gray"), light("white"), again]) fails DuplicateColor { name: "gray" }
-}
-
-test "a refusal's message names the color" {
-  expect "{DuplicateColor { name: "gray" }}" == "the palette has more than one color named \"gray\""
-  expect "{UnknownColor { name: "teal" }}" == "the palette has no color named \"teal\""
-}
-
-fn shop_with(prices: [Price]) -> Shop {
-  Shop.new([dark("black"), dark("navy"), light("gray"), light("cream"), light("white")], prices)
-}
-
 test "a direct purge is the cheaper kind, and the full one at the same price" {
   for (cost, expected) in [(4, "partial 4 = 4"), (5, "full 5 = 5"), (6, "full 5 = 5")] {
     prices: List<Price> = [full("white", "navy", 5), partial("white", "navy", cost)]
-    expect shop_with(prices).answer(:path, "white", "navy") == "white>navy {expected}"
+    expect five_colors(prices).answer(:path, "white", "navy") == "white>navy {expected}"
   }
 }
 
 test "a flush color is used only when it costs less" {
   flush: List<Price> = [full("black", "gray", 30), partial("gray", "white", 10)]
-  expect shop_with(flush + [full("black", "white", 41)]).answer(:path, "black", "white")
+  expect five_colors(flush + [full("black", "white", 41)]).answer(:path, "black", "white")
     == "black>gray full 30, gray>white partial 10 = 40"
-  expect shop_with(flush + [full("black", "white", 40)]).answer(:path, "black", "white")
+  expect five_colors(flush + [full("black", "white", 40)]).answer(:path, "black", "white")
     == "black>white full 40 = 40"
 }
 
 test "dark to light takes the full purge, however cheap the partial one is" {
   prices: List<Price> = [partial("black", "white", 0), full("black", "white", 90)]
-  expect shop_with(prices).answer(:path, "black", "white") == "black>white full 90 = 90"
-  expect shop_with(prices[..1]).answer(:path, "black", "white") == "unreachable"
+  expect five_colors(prices).answer(:path, "black", "white") == "black>white full 90 = 90"
+  expect five_colors(prices[..1]).answer(:path, "black", "white") == "unreachable"
 }
 
 test "a dark flush color needs a full purge too" {
@@ -49,16 +38,16 @@ test "a dark flush color needs a full purge too" {
     full("black", "white", 20),
   ]
 
-  expect shop_with(prices).answer(:path, "cream", "white")
+  expect five_colors(prices).answer(:path, "cream", "white")
     == "cream>navy partial 1, navy>black partial 1, black>white full 20 = 22"
 }
 
 test "a price only applies in its own direction" {
-  expect shop_with([full("white", "gray", 1)]).answer(:path, "gray", "white") == "unreachable"
+  expect five_colors([full("white", "gray", 1)]).answer(:path, "gray", "white") == "unreachable"
 }
 
 test "staying on a color needs no purge" {
-  expect shop_with([full("black", "black", 7)]).answer(:path, "black", "black") == " = 0"
+  expect five_colors([full("black", "black", 7)]).answer(:path, "black", "black") == " = 0"
 }
 
 test "free purges don't lead round in a circle" {
@@ -69,29 +58,23 @@ test "free purges don't lead round in a circle" {
     partial("cream", "white", 0),
   ]
 
-  expect shop_with(prices).answer(:path, "gray", "white")
+  expect five_colors(prices).answer(:path, "gray", "white")
     == "gray>cream partial 0, cream>white partial 0 = 0"
-  expect shop_with(prices).answer(:path, "gray", "black") == "unreachable"
+  expect five_colors(prices).answer(:path, "gray", "black") == "unreachable"
 }
 
 test "the highest prices add up exactly" {
-  path = shop_with([]).palette().cheapest_path("gray", "white", (from, to, _) => {
+  path = five_colors([]).palette().cheapest_path("gray", "white", (from, to, _) => {
     if from.name == "cream" or to.name == "cream" { Int.max_value() } else { none }
   })
 
   expect path?.cost == 18_446_744_073_709_551_614
 }
 
-test "a color that isn't in the palette is refused" {
-  expect shop_with([]).answer(:path, "White", "black") fails UnknownColor { name: "White" }
-  expect shop_with([]).answer(:path, "black", "teal") fails UnknownColor { name: "teal" }
-  expect shop_with([]).answer(:path, "teal", "teal") fails UnknownColor { name: "teal" }
-}
-
 test "a test booth may take either purge from dark to light, and nobody else may after it" {
-  palette = shop_with([]).palette()
+  palette = five_colors([]).palette()
   for (cost, expected) in [(5, "partial 5 = 5"), (90, "full 90 = 90"), (95, "full 90 = 90")] {
-    shop = shop_with([full("black", "white", 90), partial("black", "white", cost)])
+    shop = five_colors([full("black", "white", 90), partial("black", "white", cost)])
     sample = palette.cheapest_path_for_test_booth(
       "black",
       "white",

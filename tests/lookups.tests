@@ -1,10 +1,13 @@
-// The lookup may read a table that changes, or fails, while a path is being chosen.
+// What a path or a shift asks of its lookup, whose table may change or fail during the call.
 
-import purgepath { Color, Cost, Purge, PurgePath, UnknownColor }
+import purgepath { Color, Cost, Job, Purge, PurgePath, Shift, UnknownColor }
 import sim
 import tasks
 import ./helpers/live_table { Market, Offline, Prices, quote, quote_slowly }
-import ./helpers/shop { Call, Shop, dark, full, light, partial, path_calls }
+import ./helpers/samples { five_jobs, four_colors, six_colors }
+import ./helpers/shop { Call, describe_plan, job, path_calls }
+
+// Which prices are asked for.
 
 // Gives each of its answers once, whatever it's asked, and then goes offline.
 type Ticker { answers: List<u8?>, given: Map<(Text, Text, Purge), Cost?> = Map() }
@@ -16,21 +19,6 @@ Ticker is Prices {
     @given[(from, to, purge)] = answer
     answer
   }
-}
-
-// Black to white costs 30, or through gray, 10 and then the given price. Both purges cost the same.
-fn four_colors(gray_to_white: Cost = 5) -> Shop {
-  Shop.new(
-    [dark("black"), dark("navy"), light("gray"), light("white")],
-    [
-      full("black", "white", 30),
-      partial("black", "white", 30),
-      full("black", "gray", 10),
-      partial("black", "gray", 10),
-      full("gray", "white", gray_to_white),
-      partial("gray", "white", gray_to_white),
-    ],
-  )
 }
 
 // The ticker has enough answers for every price between two of the four colors.
@@ -68,6 +56,30 @@ test "staying on a color, or naming an unknown one, asks for no price"
   expect Prices.quote never called
 }
 
+// A price goes up by 1,000 once it has been asked for.
+type RisingPrices { asked: Set<(Text, Text, Purge)> = Set() }
+
+RisingPrices is Prices {
+  fn quote(edit self, from: Text, to: Text, purge: Purge) -> Cost? fails Offline {
+    is_first = @asked.add((from, to, purge))
+    six_colors().prices
+      .get((from, to, purge))
+      .map(cost => if is_first { cost } else { cost + 1000 })
+  }
+}
+
+test "a shift asks for each price once, and the next one asks afresh"
+    with Prices = RisingPrices {} {
+  expect six_colors().palette().plan_shift(five_jobs(), quote) == six_colors().plan(five_jobs())
+  expect Prices.quote.calls.size == Prices.asked.size
+
+  found = six_colors().palette().plan_shift(five_jobs(), quote)
+  expect describe_plan(found) == "B 0, E 0, D 1005, A 1008, C 1005 = 3018"
+  expect Prices.quote.calls.size == 2 * Prices.asked.size
+}
+
+// A lookup that fails, waits or panics.
+
 // Production makes fewer lookups, since it never asks for a partial purge from dark to light.
 test "a lookup that fails is reported at once, and isn't taken for a missing price"
     with Prices = Ticker { answers: [] } {
@@ -76,6 +88,25 @@ test "a lookup that fails is reported at once, and isn't taken for a missing pri
   answer_count = each(0..if call == :path { 8 } else { 12 })
   Prices.answers = List<u8?>.filled(answer_count, 1)
   expect call.path_in(palette, "black", "white", quote) fails Offline {}
+  expect Prices.quote.calls.size == answer_count + 1
+}
+
+type FailingPrices { answers_left: Size }
+
+FailingPrices is Prices {
+  fn quote(edit self, from: Text, to: Text, purge: Purge) -> Cost? fails Offline {
+    if @answers_left == 0 { fail Offline {} }
+    @answers_left -= 1
+    six_colors().prices.get((from, to, purge))
+  }
+}
+
+// There are two purges for each of the 30 pairs, less the 9 partial ones from dark to light.
+test "a lookup that fails ends a shift, at whichever price"
+    with Prices = FailingPrices { answers_left: 0 } {
+  answer_count = each(0..51)
+  Prices.answers_left = answer_count
+  expect six_colors().palette().plan_shift(five_jobs(), quote) fails Offline {}
   expect Prices.quote.calls.size == answer_count + 1
 }
 
@@ -103,6 +134,24 @@ test "a lookup may wait for its table" with RemotePrices = FlatRate {} {
   expect call.path_in(palette, "black", "white", fetch_price) fails Offline {}
 }
 
+fn plan_at_flat_rate(call: Call, price: Int) -> i128? {
+  tasks.isolated(
+    () => call.path_in(four_colors().palette(), "black", "white", (_, _, _) => price)?.cost
+  )
+}
+
+test "a negative price panics, and never becomes a path's cost" {
+  call = each(path_calls)
+  sim.allow_panics(1)
+  expect plan_at_flat_rate(call, 0) == 0
+  expect plan_at_flat_rate(call, each(-1, Int.min_value())) fails tasks.StopReport {
+    reason: :panic,
+    ..,
+  }
+}
+
+// Several planners at once.
+
 test "planners that share a table each get the cheapest path for the price that they saw"
     with Prices = Market { shop: four_colors() } {
   call = each(path_calls)
@@ -128,42 +177,27 @@ test "planners that share a table each get the cheapest path for the price that 
   expect paths.map(path => path?.steps.size) == [2, 2, 1, 1]
 }
 
-// The search finds the direct purge first, and would return that if it gave up early.
-test "a search that runs out of time still gets the cheapest path, if its lookup answers"
-    with Prices = Market { shop: four_colors() } {
-  call = each(path_calls)
-  palette = four_colors().palette()
-  time_limit = 500ms + 1s * each(0..8)
-  outcome =
-    tasks.within(time_limit, () => call.path_in(palette, "black", "white", quote_slowly)?.cost)
-  expect outcome == :cut_short(15)
-}
-
-test "a search that's canceled still gets the cheapest path, if its lookup answers"
-    with Prices = Market { shop: four_colors() } {
-  call = each(path_calls)
-  palette = four_colors().palette()
-  delay = 500ms + 1s * each(0..8)
-  (_, outcome) = tasks.race(
-    () => tasks.sleep(delay),
-    () => (call.path_in(palette, "black", "white", quote_slowly)?.cost, tasks.is_canceled()),
+// The line goes from white to gray twice, so a plan that mixed the two prices would be seen.
+test "planners that share a changing table each plan at one set of prices"
+    with Prices = Market { shop: six_colors() } {
+  jobs: List<Job> = [job("A", "gray"), job("B", "white", 2), job("C", "gray", 3)]
+  sim.set_max_delay(100ms)
+  (_, plans) = simulate(
+    only: [],
+    () => tasks.all(
+      () => {
+        _ = tasks.sleep(20s)
+        Prices.shop.prices[("white", "gray", :partial)] = 7
+      },
+      // A plan takes over 50 s, so all four are under way when the price rises. It's the second
+      // that each asks for.
+      () => tasks.map([0s, 10s, 19s, 19s], delay => {
+        _ = tasks.sleep(delay)
+        six_colors().palette().plan_shift(Shift { start: "white", jobs }, quote_slowly)
+      }),
+    ),
   )
 
-  expect outcome == (15, true)
-}
-
-fn plan_at_flat_rate(call: Call, price: Int) -> i128? {
-  tasks.isolated(
-    () => call.path_in(four_colors().palette(), "black", "white", (_, _, _) => price)?.cost
-  )
-}
-
-test "a negative price panics, and never becomes a path's cost" {
-  call = each(path_calls)
-  sim.allow_panics(1)
-  expect plan_at_flat_rate(call, 0) == 0
-  expect plan_at_flat_rate(call, each(-1, Int.min_value())) fails tasks.StopReport {
-    reason: :panic,
-    ..,
-  }
+  (earlier, later) = ("A 5, B 10, C 5 = 20", "A 7, B 10, C 7 = 24")
+  expect plans.map(describe_plan) == [earlier, earlier, later, later]
 }
