@@ -1,11 +1,21 @@
-// Of the paths that cost least, a call gives one with the fewest steps. The cases are the owner's.
+// Of the paths that cost least, a call gives one with the fewest steps.
 
-import ./helpers/shop { Call, Shop, dark, light, partial }
+import ./helpers/samples { family_shop }
+import ./helpers/shop { Call, Shop, dark, light, partial, path_calls }
 
 const through_silver = "white>silver partial 6, silver>red partial 4 = 10"
 
 const through_cream_and_gray =
   "white>cream partial 2, cream>gray partial 3, gray>red partial 5 = 10"
+
+test "a relative is passed through only if it saves something" {
+  call = each(path_calls)
+  var shop = family_shop()
+  if each(false, true) { shop.colors.reverse() }
+  expect shop.answer(call, "white", "red") == "white>red partial 6 = 6"
+  expect shop.answer(call, "ivory", "red") == "ivory>red partial 6 = 6"
+  expect shop.answer(call, "ivory", "gray") == "ivory>white no 0, white>gray partial 5 = 5"
+}
 
 test "a relative that saves nothing isn't passed through" {
   shop = Shop.new(

@@ -4,8 +4,8 @@ import purgepath { Color, Cost, Job, Purge, PurgePath, Shift, UnknownColor }
 import sim
 import tasks
 import ./helpers/live_table { Market, Offline, Prices, quote, quote_slowly }
-import ./helpers/samples { five_jobs, four_colors, six_colors }
-import ./helpers/shop { Call, describe_plan, job, path_calls }
+import ./helpers/samples { family_shop, five_jobs, four_colors, six_colors }
+import ./helpers/shop { Call, describe, describe_plan, job, path_calls }
 
 // Which prices are asked for.
 
@@ -76,6 +76,20 @@ test "a shift asks for each price once, and the next one asks afresh"
   found = six_colors().palette().plan_shift(five_jobs(), quote)
   expect describe_plan(found) == "B 0, E 0, D 1005, A 1008, C 1005 = 3018"
   expect Prices.quote.calls.size == 2 * Prices.asked.size
+}
+
+// It has no `else`, so it would stop compiling if Purge gained a case.
+fn flat_rate(_from: Color, _to: Color, purge: Purge) -> Cost? {
+  match purge {
+    :full => 9
+    :partial => 4
+  }
+}
+
+test "a lookup only has to know of full and partial purges" {
+  palette = family_shop().palette()
+  expect describe(palette.cheapest_path("white", "ivory", flat_rate)) == "white>ivory no 0 = 0"
+  expect describe(palette.cheapest_path("jet", "ivory", flat_rate)) == "jet>ivory full 9 = 9"
 }
 
 // A lookup that fails, waits or panics.

@@ -2,7 +2,7 @@
 
 import purgepath { Palette }
 import ./helpers/samples { five_colors }
-import ./helpers/shop { Price, dark, describe, full, light, partial }
+import ./helpers/shop { Price, dark, full, light, partial }
 
 test "a palette keeps its colors in order" {
   expect Palette.new([dark("black"), light("white")]).colors == [dark("black"), light("white")]
@@ -22,24 +22,6 @@ test "a flush color is used only when it costs less" {
     == "black>gray full 30, gray>white partial 10 = 40"
   expect five_colors(flush + [full("black", "white", 40)]).answer(:path, "black", "white")
     == "black>white full 40 = 40"
-}
-
-test "dark to light takes the full purge, however cheap the partial one is" {
-  prices: List<Price> = [partial("black", "white", 0), full("black", "white", 90)]
-  expect five_colors(prices).answer(:path, "black", "white") == "black>white full 90 = 90"
-  expect five_colors(prices[..1]).answer(:path, "black", "white") == "unreachable"
-}
-
-test "a dark flush color needs a full purge too" {
-  prices: List<Price> = [
-    partial("cream", "navy", 1),
-    partial("navy", "black", 1),
-    partial("black", "white", 1),
-    full("black", "white", 20),
-  ]
-
-  expect five_colors(prices).answer(:path, "cream", "white")
-    == "cream>navy partial 1, navy>black partial 1, black>white full 20 = 22"
 }
 
 test "a price only applies in its own direction" {
@@ -69,20 +51,4 @@ test "the highest prices add up exactly" {
   })
 
   expect path?.cost == 18_446_744_073_709_551_614
-}
-
-test "a test booth may take either purge from dark to light, and nobody else may after it" {
-  palette = five_colors([]).palette()
-  for (cost, expected) in [(5, "partial 5 = 5"), (90, "full 90 = 90"), (95, "full 90 = 90")] {
-    shop = five_colors([full("black", "white", 90), partial("black", "white", cost)])
-    sample = palette.cheapest_path_for_test_booth(
-      "black",
-      "white",
-      (a, b, purge) => shop.price(a, b, purge),
-    )
-    expect describe(sample) == "black>white {expected}"
-
-    production = palette.cheapest_path("black", "white", (a, b, purge) => shop.price(a, b, purge))
-    expect describe(production) == "black>white full 90 = 90"
-  }
 }

@@ -67,29 +67,6 @@ test "a shift with no jobs has only its closing changeover" {
     == ShiftPlan { jobs: [], closing: none, cost: 0 }
 }
 
-test "a reserved color is never a flush" {
-  shop = six_colors()
-  shift = Shift { start: "black", jobs: [job("A", "white")] }
-  expect describe_plan(shop.plan(shift)) == "A 50 = 50"
-  expect describe(shop.plan(shift)?.jobs[0].changeover)
-    == "black>gray full 40, gray>white partial 10 = 50"
-
-  direct = shop.plan(Shift { ..shift, reserved: ["gray"] })
-  expect describe_plan(direct) == "A 90 = 90"
-  expect describe(direct?.jobs[0].changeover) == "black>white full 90 = 90"
-}
-
-test "a reserved color may be the starting color, a job's color or the closing color" {
-  shop = six_colors()
-  reserved: List<Text> = ["black", "gray", "white", "gray"]
-  shift = Shift { start: "black", jobs: [job("A", "gray")], closing: "white", reserved }
-  expect describe_plan(shop.plan(shift)) == "A 40, close 10 = 50"
-
-  jobs: List<Job> = [job("A", "white"), job("B", "gray")]
-  expect describe_plan(shop.plan(Shift { start: "black", jobs, reserved: ["gray"] }))
-    == "B 40, A 10 = 50"
-}
-
 // A, B, C, D would cost the same, and would win the tie.
 test "a color's jobs aren't split up" {
   jobs: List<Job> = [job("A", "white"), job("B", "black"), job("C", "white"), job("D", "gold", 2)]

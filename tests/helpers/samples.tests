@@ -65,3 +65,41 @@ pub fn five_jobs() -> Shift {
     ],
   }
 }
+
+pub fn family_shop() -> Shop {
+  colors: List<Color> = [
+    light("white", "whites"),
+    light("ivory", "whites"),
+    light("cream", "whites"),
+    dark("black", "blacks"),
+    dark("jet", "blacks"),
+    light("gray"),
+    light("silver"),
+    dark("red"),
+  ]
+
+  Shop.new(colors, [
+    partial("white", "ivory", 4),
+    partial("white", "gray", 5),
+    partial("white", "red", 6),
+    partial("white", "black", 10),
+    partial("ivory", "red", 6),
+    full("cream", "white", 0),
+    partial("gray", "jet", 8),
+    partial("gray", "ivory", 10),
+    partial("gray", "white", 12),
+    full("black", "gray", 40),
+    full("black", "white", 90),
+    full("jet", "gray", 30),
+  ])
+}
+
+// The same shop, with some of its colors moved to a family.
+pub fn family_shop_with(names: [Str], family: Text?) -> Shop {
+  var shop = family_shop()
+  for edit color in shop.colors {
+    if names.has(color.name) { color.family = family }
+  }
+
+  shop
+}
