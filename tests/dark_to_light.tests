@@ -1,7 +1,10 @@
 // Every step from a dark color to a light one is a full purge, except in a test booth.
 
+import purgepath { Color, PurgePath, Shift }
 import ./helpers/samples { family_shop_with, five_colors }
-import ./helpers/shop { Price, describe, full, partial, path_calls }
+import ./helpers/shop {
+  Price, Shop, dark, describe, describe_plan, full, job, light, partial, path_calls,
+}
 
 test "dark to light takes the full purge, however cheap the partial one is" {
   prices: List<Price> = [partial("black", "white", 0), full("black", "white", 90)]
@@ -52,4 +55,22 @@ test "a shift takes a full purge from dark to light, even within a family" {
   shop = family_shop_with(["gray"], "blacks")
   expect shop.answer(:shift, "jet", "gray") == "jet>gray full 30 = 30"
   expect shop.answer(:shift, "gray", "jet") == "gray>jet no 0 = 0"
+}
+
+test "in a family of both shades, only the way from light to dark is free in a shift" {
+  colors: List<Color> = [dark("navy", "blues"), light("sky", "blues")]
+  unpriced = Shop.new(colors, [])
+  shift = Shift { start: "sky", jobs: [job("A", "navy"), job("B", "sky")] }
+  found = unpriced.plan(shift)
+  expect describe_plan(found) == "B 0, A 0 = 0"
+  expect describe(found?.jobs[1].changeover) == "sky>navy no 0 = 0"
+
+  back_to_sky = Shift { ..shift, closing: "sky" }
+  expect unpriced.plan(back_to_sky) is none
+
+  closed = Shop.new(colors, [full("navy", "sky", 30)]).plan(back_to_sky)
+  expect describe_plan(closed) == "A 0, B 30, close 0 = 30"
+  expect closed?.jobs.map(planned => describe(planned.changeover))
+    == ["sky>navy no 0 = 0", "navy>sky full 30 = 30"]
+  expect closed?.closing == PurgePath { steps: [], cost: 0 }
 }

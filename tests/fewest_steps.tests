@@ -1,7 +1,8 @@
 // Of the paths that cost least, a call gives one with the fewest steps.
 
+import purgepath { Shift }
 import ./helpers/samples { family_shop }
-import ./helpers/shop { Call, Shop, dark, light, partial, path_calls }
+import ./helpers/shop { Call, Shop, dark, describe, describe_plan, job, light, partial, path_calls }
 
 const through_silver = "white>silver partial 6, silver>red partial 4 = 10"
 
@@ -76,4 +77,28 @@ test "the shorter path may end with a free step" {
 
   expect shop.answers(each(Call.all), "white", "jet")
     == ["white>black partial 10, black>jet no 0 = 10"]
+}
+
+// Both orders cost 9, in three steps or in two.
+test "steps don't choose a shift's order" {
+  shop = Shop.new(
+    [light("white"), light("cream"), light("gray"), light("silver")],
+    [
+      partial("white", "cream", 2),
+      partial("cream", "gray", 3),
+      partial("white", "silver", 5),
+      partial("gray", "silver", 4),
+      partial("silver", "gray", 4),
+    ],
+  )
+
+  gray_first = shop.plan(Shift { start: "white", jobs: [job("A", "gray"), job("B", "silver")] })
+  expect describe_plan(gray_first) == "A 5, B 4 = 9"
+  expect gray_first?.jobs.map(planned => describe(planned.changeover))
+    == ["white>cream partial 2, cream>gray partial 3 = 5", "gray>silver partial 4 = 4"]
+
+  silver_first = shop.plan(Shift { start: "white", jobs: [job("B", "silver"), job("A", "gray")] })
+  expect describe_plan(silver_first) == "B 5, A 4 = 9"
+  expect silver_first?.jobs.map(planned => describe(planned.changeover))
+    == ["white>silver partial 5 = 5", "silver>gray partial 4 = 4"]
 }

@@ -5,7 +5,7 @@ import sim
 import tasks
 import ./helpers/live_table { Market, Offline, Prices, quote, quote_slowly }
 import ./helpers/samples { family_shop, five_jobs, four_colors, six_colors }
-import ./helpers/shop { Call, describe, describe_plan, job, path_calls }
+import ./helpers/shop { Call, Shop, dark, describe, describe_plan, job, light, path_calls }
 
 // Which prices are asked for.
 
@@ -78,6 +78,24 @@ test "a shift asks for each price once, and the next one asks afresh"
   expect Prices.quote.calls.size == 2 * Prices.asked.size
 }
 
+test "a shift with no jobs still asks for each price that a changeover could use, and no other"
+    with Prices = Market {
+      shop: Shop.new([dark("black"), light("white", "whites"), light("ivory", "whites")], []),
+    } {
+  shift = Shift { start: each("black", "white", "ivory"), jobs: [] }
+  expect describe_plan(Prices.shop.palette().plan_shift(shift, quote)) == " = 0"
+
+  asked = Prices.quote.calls.map(call => "{call.args.from}>{call.args.to} {call.args.purge.name}")
+  expect asked.sorted() == [
+    "black>ivory full",
+    "black>white full",
+    "ivory>black full",
+    "ivory>black partial",
+    "white>black full",
+    "white>black partial",
+  ]
+}
+
 // It has no `else`, so it would stop compiling if Purge gained a case.
 fn flat_rate(_from: Color, _to: Color, purge: Purge) -> Cost? {
   match purge {
@@ -148,20 +166,18 @@ test "a lookup may wait for its table" with RemotePrices = FlatRate {} {
   expect call.path_in(palette, "black", "white", fetch_price) fails Offline {}
 }
 
-fn plan_at_flat_rate(call: Call, price: Int) -> i128? {
-  tasks.isolated(
-    () => call.path_in(four_colors().palette(), "black", "white", (_, _, _) => price)?.cost
-  )
+fn cost_at_flat_rate(call: Call, from: Str, to: Str, price: Int) -> i128? {
+  palette = four_colors().palette()
+  tasks.isolated(() => call.path_in(palette, from, to, (_, _, _) => price)?.cost)
 }
 
-test "a negative price panics, and never becomes a path's cost" {
-  call = each(path_calls)
+test "a negative price panics, and never becomes the cost of a path or a shift" {
+  call = each(Call.all)
+  (from, to) = each(("black", "white"), ("white", "gray"))
+  negative = each(-1, Int.min_value())
   sim.allow_panics(1)
-  expect plan_at_flat_rate(call, 0) == 0
-  expect plan_at_flat_rate(call, each(-1, Int.min_value())) fails tasks.StopReport {
-    reason: :panic,
-    ..,
-  }
+  expect cost_at_flat_rate(call, from, to, 0) == 0
+  expect cost_at_flat_rate(call, from, to, negative) fails tasks.StopReport { reason: :panic, .. }
 }
 
 // Several planners at once.

@@ -3,7 +3,7 @@
 import purgepath { DuplicateColor, DuplicateJob, Palette, Shift, TooManyColors, UnknownColor }
 import ./helpers/live_table { Market, Prices, quote }
 import ./helpers/samples { five_colors, six_colors }
-import ./helpers/shop { dark, job, light }
+import ./helpers/shop { Shop, dark, job, light, path_calls }
 
 test "a palette refuses a name that's listed twice, whatever its shade" {
   again = each(dark("gray"), light("gray"))
@@ -51,6 +51,32 @@ test "two jobs with one name are refused, even in different waves"
   shift = Shift { start: "white", jobs: [job("A", "gray"), job("a", "gray"), again] }
   expect six_colors().palette().plan_shift(shift, quote) fails DuplicateJob { name: "A" }
   expect Prices.quote never called
+}
+
+test "a shift with several things wrong is refused for a color, then a name, then a wave" {
+  shop = Shop.new(List.filled_by(17, i => light("{i}")), [])
+  wide_wave = List.filled_by(17, i => job("job {i}", "{i}", 4))
+  var shift = Shift {
+    start: "0",
+    jobs: wide_wave + [job("A", "0"), job("A", "1")],
+    closing: "teal",
+  }
+
+  expect shop.plan(shift) fails UnknownColor { name: "teal" }
+
+  shift.closing = none
+  expect shop.plan(shift) fails DuplicateJob { name: "A" }
+
+  _ = shift.jobs.pop()
+  expect shop.plan(shift) fails TooManyColors { wave: 4 }
+}
+
+test "an empty palette refuses the starting color first" {
+  shop = Shop.new([], [])
+  expect shop.path(each(path_calls), "teal", "mauve") fails UnknownColor { name: "teal" }
+  expect shop.plan(Shift { start: "teal", jobs: [], closing: "mauve" }) fails UnknownColor {
+    name: "teal",
+  }
 }
 
 test "a refusal's message names the color" {

@@ -2,7 +2,7 @@
 
 import purgepath { Job, Shift }
 import ./helpers/samples { family_shop, six_colors }
-import ./helpers/shop { describe, describe_plan, job }
+import ./helpers/shop { Shop, dark, describe, describe_plan, full, job, light, partial }
 
 test "a reserved color is never a flush" {
   shop = six_colors()
@@ -25,6 +25,32 @@ test "a reserved color may be the starting color, a job's color or the closing c
   jobs: List<Job> = [job("A", "white"), job("B", "gray")]
   expect describe_plan(shop.plan(Shift { start: "black", jobs, reserved: ["gray"] }))
     == "B 40, A 10 = 50"
+}
+
+test "a reserved starting color isn't a flush later" {
+  var shop = Shop.new(
+    [dark("black"), light("gray"), light("white")],
+    [
+      partial("gray", "black", 8),
+      partial("gray", "white", 10),
+      full("black", "gray", 40),
+      full("black", "white", 90),
+    ],
+  )
+
+  shift = Shift { start: "gray", jobs: [job("A", "black"), job("B", "white", 2)] }
+  through_gray = shop.plan(shift)
+  expect describe_plan(through_gray) == "A 8, B 50 = 58"
+  expect describe(through_gray?.jobs[1].changeover)
+    == "black>gray full 40, gray>white partial 10 = 50"
+
+  gray_reserved = Shift { ..shift, reserved: ["gray"] }
+  direct = shop.plan(gray_reserved)
+  expect describe_plan(direct) == "A 8, B 90 = 98"
+  expect describe(direct?.jobs[1].changeover) == "black>white full 90 = 90"
+
+  _ = shop.prices.swap_remove(("black", "white", :full))
+  expect shop.plan(gray_reserved) is none
 }
 
 test "a reserved relative is never passed through" {
