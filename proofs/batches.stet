@@ -58,6 +58,7 @@ spec fn are_waves_of(waves: [Wave], booked: [Job]) -> Bool {
     }
 }
 
+// The 16 here is has_over_16_colors's, so this fails if a Wave may hold more batches than that.
 proof fn fits_in_a_wave(number: Int, waves: [Wave], booked: [Job]) {
   require are_waves_of(waves, booked)
   claim not has_over_16_colors(number, booked)
