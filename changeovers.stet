@@ -66,12 +66,12 @@ fn quote_for<E>(
   to: Color,
   cost_of: readonly fn(Color, Color, Purge) -> Cost? fails E,
 ) -> Quote fails E {
-  if from == to or may_skip_purge(:production, from, to) {
+  if from == to or needs_no_purge(:production, from, to) {
     return Quote { full: none, partial: none }
   }
 
   full = ask_for_shift(from, to, :full, cost_of)
-  if not may_skip_full_purge(:production, from, to) { return Quote { full, partial: none } }
+  if not may_leave_a_trace(:production, from, to) { return Quote { full, partial: none } }
   Quote { full, partial: ask_for_shift(from, to, :partial, cost_of) }
 }
 
@@ -132,7 +132,7 @@ fn Changeovers.cost(self, from: Str, to: Str) -> i128? {
 
 fn Changeovers.path(self, from: Str, to: Str) -> PurgePath? {
   claim result?.cost == changeover_cost(from, to, self)
-  claim if result is some(path) { path.steps.size == changeover_steps(from, to, self) }
+  claim if result is some(path) { path.steps.size == changeover_step_count(from, to, self) }
   claim if result is some(path) {
     leads(path.steps, @sheet.colors, from, to)
       and never_returns(path.steps)

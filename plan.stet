@@ -61,8 +61,8 @@ fn plan_in_order(order: [Job], shift: Shift, changeovers: Changeovers) -> ShiftP
     in_line = job.color
   }
 
-  last_color = shift.closing else return ShiftPlan { jobs, closing: none, cost }
-  closing = try changeovers.path(in_line, last_color)
-  proof no_changeover_is_better(closing, in_line, last_color, shift, changeovers)
+  closing_color = shift.closing else return ShiftPlan { jobs, closing: none, cost }
+  closing = try changeovers.path(in_line, closing_color)
+  proof no_changeover_is_better(closing, in_line, closing_color, shift, changeovers)
   ShiftPlan { jobs, cost: cost + closing.cost, closing }
 }

@@ -10,7 +10,7 @@ import ./purgepath {
 
 pub type Table = Map<(Color, Color, Purge), Cost>
 
-pub fn plan_job(palette: Palette, from: Str, to: Str, prices: Table) -> PurgePath? {
+pub fn path_at_fixed_prices(palette: Palette, from: Str, to: Str, prices: Table) -> PurgePath? {
   claim never panics
   claim terminates
   claim succeeds == (has_color(palette, from) and has_color(palette, to))
@@ -20,7 +20,12 @@ pub fn plan_job(palette: Palette, from: Str, to: Str, prices: Table) -> PurgePat
   palette.cheapest_path(from, to, (a, b, purge) => prices.get((a, b, purge)))
 }
 
-pub fn plan_sample(palette: Palette, from: Str, to: Str, prices: Table) -> PurgePath? {
+pub fn test_booth_path_at_fixed_prices(
+  palette: Palette,
+  from: Str,
+  to: Str,
+  prices: Table,
+) -> PurgePath? {
   claim never panics
   claim terminates
   claim succeeds == (has_color(palette, from) and has_color(palette, to))
@@ -37,7 +42,7 @@ pub port LivePrices {
   quote(from: Color, to: Color, purge: Purge) readonly -> Cost? fails Offline
 }
 
-pub fn plan_live_job(palette: Palette, from: Str, to: Str) -> PurgePath? {
+pub fn path_at_live_prices(palette: Palette, from: Str, to: Str) -> PurgePath? {
   claim never panics
   claim terminates
   claim succeeds
@@ -62,7 +67,7 @@ pub fn plan_live_job(palette: Palette, from: Str, to: Str) -> PurgePath? {
   palette.cheapest_path(from, to, LivePrices.quote)
 }
 
-pub fn plan_live_sample(palette: Palette, from: Str, to: Str) -> PurgePath? {
+pub fn test_booth_path_at_live_prices(palette: Palette, from: Str, to: Str) -> PurgePath? {
   claim never panics
   claim terminates
   claim succeeds
@@ -94,7 +99,7 @@ fn wait_for_quote(from: Color, to: Color, purge: Purge) -> Cost? {
   }
 }
 
-pub fn plan_slow_job(palette: Palette, from: Str, to: Str) -> PurgePath? {
+pub fn path_at_slow_prices(palette: Palette, from: Str, to: Str) -> PurgePath? {
   claim never panics
   claim succeeds
     == (has_color(palette, from) and has_color(palette, to) and wait_for_quote never failed)
@@ -115,7 +120,7 @@ pub fn plan_slow_job(palette: Palette, from: Str, to: Str) -> PurgePath? {
   palette.cheapest_path(from, to, wait_for_quote)
 }
 
-pub fn plan_slow_sample(palette: Palette, from: Str, to: Str) -> PurgePath? {
+pub fn test_booth_path_at_slow_prices(palette: Palette, from: Str, to: Str) -> PurgePath? {
   claim never panics
   claim succeeds
     == (has_color(palette, from) and has_color(palette, to) and wait_for_quote never failed)
@@ -132,7 +137,7 @@ pub fn plan_slow_sample(palette: Palette, from: Str, to: Str) -> PurgePath? {
   palette.cheapest_path_for_test_booth(from, to, wait_for_quote)
 }
 
-pub fn plan_shift(palette: Palette, shift: Shift, prices: Table) -> ShiftPlan? {
+pub fn shift_at_fixed_prices(palette: Palette, shift: Shift, prices: Table) -> ShiftPlan? {
   claim terminates
   claim succeeds == is_acceptable(shift, palette.colors)
   claim if succeeds and result is some(plan) { every_changeover(plan, mixes_only_relatives) }
@@ -143,7 +148,7 @@ pub fn plan_shift(palette: Palette, shift: Shift, prices: Table) -> ShiftPlan? {
   palette.plan_shift(shift, (a, b, purge) => prices.get((a, b, purge)))
 }
 
-pub fn plan_live_shift(palette: Palette, shift: Shift) -> ShiftPlan? {
+pub fn shift_at_live_prices(palette: Palette, shift: Shift) -> ShiftPlan? {
   claim terminates
   claim succeeds == (is_acceptable(shift, palette.colors) and LivePrices.quote never failed)
   claim before LivePrices.quote { is_acceptable(shift, palette.colors) }
@@ -161,7 +166,7 @@ pub fn plan_live_shift(palette: Palette, shift: Shift) -> ShiftPlan? {
   palette.plan_shift(shift, LivePrices.quote)
 }
 
-pub fn plan_slow_shift(palette: Palette, shift: Shift) -> ShiftPlan? {
+pub fn shift_at_slow_prices(palette: Palette, shift: Shift) -> ShiftPlan? {
   claim succeeds == (is_acceptable(shift, palette.colors) and wait_for_quote never failed)
   claim before wait_for_quote { is_acceptable(shift, palette.colors) }
   claim if fails UnknownColor { name } { is_given(name, shift) and not has_color(palette, name) }

@@ -179,14 +179,15 @@ type Booth = production | sample_panels
 claim never uses search except [Palette.cheapest_path, Palette.cheapest_path_for_test_booth]
 claim never uses label_colors except [search, PriceSheet.labels_from]
 
-fn may_skip_full_purge(booth: Booth, from: Color, to: Color) -> Bool {
+// Whether a trace of one color may stay in the line for the next, as it does after a partial purge.
+fn may_leave_a_trace(booth: Booth, from: Color, to: Color) -> Bool {
   booth == :sample_panels or from.shade == :light or to.shade == :dark
 }
 
-// A trace of a dark color shows in a light one, even if the two are relatives.
-fn may_skip_purge(booth: Booth, from: Color, to: Color) -> Bool {
+// Relatives need no purge at all, unless that would leave a trace of a dark color in a light one.
+fn needs_no_purge(booth: Booth, from: Color, to: Color) -> Bool {
   from.family is some(family)
     and to.family == family
     and not family.is_blank()
-    and may_skip_full_purge(booth, from, to)
+    and may_leave_a_trace(booth, from, to)
 }

@@ -1,5 +1,5 @@
 // Dijkstra's algorithm, over the colors' positions in the palette. Any pair of colors may have a
-// price, so it scans for the nearest color, and a heap wouldn't be faster.
+// price, so it scans for the best label, and a heap wouldn't be faster.
 
 part of purgepath
 
@@ -97,9 +97,9 @@ fn label_colors<E>(
 
   var labels = List<Label?>.filled(colors.size, none)
   labels[start] = Label { total: 0, step_count: 0, link: none }
-  while nearest_unsettled(labels) is some((at, label)) {
+  while best_unsettled(labels) is some((at, label)) {
     invariant is_sound(labels, colors, start, booth, reserved)
-    invariant settled_are_nearest(labels)
+    invariant settled_are_best(labels)
     invariant links_are_priced(labels, colors, cost_of)
     invariant settled_are_extended(labels, colors, start, booth, reserved, cost_of, but: none)
     invariant links_are_quoted(labels, colors)
@@ -188,26 +188,30 @@ fn may_leave(color: Color, start: Str, reserved: Set<Text>) -> Bool {
   color.name == start or not reserved.has(color.name)
 }
 
-fn nearest_unsettled(labels: [Label?]) -> (Size, Label)? {
+// The unsettled label with the lowest total, and of those, the fewest steps.
+fn best_unsettled(labels: [Label?]) -> (Size, Label)? {
   claim if result is some((at, label)) {
     at < labels.size and labels[at] == label and not label.is_settled
   }
 
   claim every k in 0..labels.size {
     if labels[k] is some(other) and not other.is_settled {
-      result is some((at, _)) and is_within(labels, at, other.total, other.step_count)
+      result is some((at, _)) and has_label_as_good_as(labels, at, other.total, other.step_count)
     }
   }
 
-  var nearest: (Size, Label)? = none
+  var best: (Size, Label)? = none
   for at, entry in labels {
     label = entry else continue
     if label.is_settled { continue }
-    if nearest is some((_, best)) and best.is_as_good_as(label.total, label.step_count) { continue }
-    nearest = (at, label)
+    if best is some((_, leader)) and leader.is_as_good_as(label.total, label.step_count) {
+      continue
+    }
+
+    best = (at, label)
   }
 
-  nearest
+  best
 }
 
 // No purge if none is needed, and otherwise the cheaper of the direct purges that are allowed. At
@@ -218,14 +222,10 @@ fn cheapest_step<E>(
   booth: Booth,
   cost_of: readonly fn(Color, Color, Purge) -> Cost? fails E,
 ) -> (StepPurge, Cost)? fails E {
-  if may_skip_purge(booth, from, to) { return (:no, 0) }
+  if needs_no_purge(booth, from, to) { return (:no, 0) }
 
   full = ask(from, to, :full, cost_of)
-  partial = if may_skip_full_purge(booth, from, to) {
-    ask(from, to, :partial, cost_of)
-  } else {
-    none
-  }
+  partial = if may_leave_a_trace(booth, from, to) { ask(from, to, :partial, cost_of) } else { none }
 
   match (full, partial) {
     (some(a), some(b)) => if a <= b { (:full, a) } else { (:partial, b) }
@@ -259,7 +259,7 @@ fn steps_between(start: Size, goal: Size, colors: [Color], labels: [Label?]) -> 
   proved require goal < labels.size, labels[goal] is not none
   claim leads(result, colors, colors[start].name, colors[goal].name)
   claim never_returns(result)
-  claim total_cost(result) == total_at(labels, goal) and result.size == depth_at(labels, goal)
+  claim total_cost(result) == total_at(labels, goal) and result.size == step_count_at(labels, goal)
   claim every step in result { is_linked(step, labels, colors) }
 
   var steps = List<Step>(), at = goal
@@ -268,16 +268,16 @@ fn steps_between(start: Size, goal: Size, colors: [Color], labels: [Label?]) -> 
     invariant leads(steps.reversed(), colors, colors[at].name, colors[goal].name)
     invariant steps.size == 0 or steps[steps.size - 1].from == colors[at]
     invariant total_cost(steps) + total_at(labels, at) == total_at(labels, goal)
-    invariant steps.size + depth_at(labels, at) == depth_at(labels, goal)
+    invariant steps.size + step_count_at(labels, at) == step_count_at(labels, goal)
     invariant every step in steps { is_linked(step, labels, colors) }
     invariant every step in steps {
       every k in 0..colors.size {
-        if colors[k].name == step.to.name { depth_at(labels, k) > depth_at(labels, at) }
+        if colors[k].name == step.to.name { step_count_at(labels, k) > step_count_at(labels, at) }
       }
     }
 
     invariant never_returns(steps.reversed())
-    decreases depth_at(labels, at)
+    decreases step_count_at(labels, at)
 
     Link { previous, purge, cost } = labels[at]?.link else never
     steps.push(Step { from: colors[previous], to: colors[at], purge, cost })

@@ -1,4 +1,4 @@
-// Plans a shift's color changes from a price table.
+// Prints the cheapest paths between a few colors, at prices that it reads through a port.
 
 import purgepath { Color, Cost, Palette, Purge, PurgePath }
 

@@ -57,8 +57,8 @@ spec fn changeover_cost(from: Str, to: Str, changeovers: Changeovers) -> Int? {
   Int(label.total)
 }
 
-spec fn changeover_steps(from: Str, to: Str, changeovers: Changeovers) -> Int? {
-  depth_at(try changeovers.labels.get(from), try changeovers.sheet.positions.get(to))
+spec fn changeover_step_count(from: Str, to: Str, changeovers: Changeovers) -> Int? {
+  step_count_at(try changeovers.labels.get(from), try changeovers.sheet.positions.get(to))
 }
 
 // Like is_best_changeover, at the sheet's prices.
@@ -80,7 +80,7 @@ proof fn no_changeover_is_better(
 ) {
   require is_for(changeovers, shift), leads(path.steps, changeovers.sheet.colors, from, to)
   require changeover_cost(from, to, changeovers) == total_cost(path.steps),
-    changeover_steps(from, to, changeovers) == path.steps.size
+    changeover_step_count(from, to, changeovers) == path.steps.size
   claim is_best_on_sheet(path.steps, shift, changeovers.sheet)
 
   sheet = changeovers.sheet
@@ -107,7 +107,7 @@ proof fn no_changeover_is_better(
 spec fn is_usable(from: Color, to: Color, purge: Purge) -> Bool {
   from != to
     and not is_purge_needless(:production, from, to)
-    and (purge == :full or may_skip_full_purge(:production, from, to))
+    and (purge == :full or may_leave_a_trace(:production, from, to))
 }
 
 spec fn is_row_of(

@@ -6,7 +6,7 @@ spec fn total_at(labels: [Label?], at: Int) -> Int {
   if 0 <= at < labels.size and labels[at] is some(label) { label.total } else { 0 }
 }
 
-spec fn depth_at(labels: [Label?], at: Int) -> Int {
+spec fn step_count_at(labels: [Label?], at: Int) -> Int {
   if 0 <= at < labels.size and labels[at] is some(label) { label.step_count } else { 0 }
 }
 
@@ -65,7 +65,7 @@ spec fn links_are_allowed(
   0 <= start < colors.size and every at in 0..labels.size {
     if step_into(at, labels, colors) is some(step) {
       may_leave(step.from, colors[start].name, reserved)
-        and (step.purge == :full or may_skip_full_purge(booth, step.from, step.to))
+        and (step.purge == :full or may_leave_a_trace(booth, step.from, step.to))
         and skips_if_needless(step, booth)
     }
   }
@@ -105,17 +105,18 @@ spec fn ranks_no_lower(total: Int, steps: Int, other_total: Int, other_steps: In
 }
 
 // The color has a label, which is as good as a path with this total and this many steps.
-spec fn is_within(labels: [Label?], at: Int, total: Int, steps: Int) -> Bool {
+spec fn has_label_as_good_as(labels: [Label?], at: Int, total: Int, steps: Int) -> Bool {
   0 <= at < labels.size
     and labels[at] is some(label)
     and ranks_no_lower(label.total, label.step_count, total, steps)
 }
 
-spec fn settled_are_nearest(labels: [Label?]) -> Bool {
-  every near in 0..labels.size {
-    every far in 0..labels.size {
-      if is_settled(labels, near) and labels[far] is some(label) and not label.is_settled {
-        is_within(labels, near, label.total, label.step_count)
+// No unsettled label is better than a settled one.
+spec fn settled_are_best(labels: [Label?]) -> Bool {
+  every settled in 0..labels.size {
+    every other in 0..labels.size {
+      if is_settled(labels, settled) and labels[other] is some(label) and not label.is_settled {
+        has_label_as_good_as(labels, settled, label.total, label.step_count)
       }
     }
   }
@@ -145,14 +146,24 @@ spec fn is_extended(
 ) -> Bool {
   0 <= from < colors.size and count <= colors.size and every to in 0..count {
     (if is_purge_needless(booth, colors[from], colors[to]) {
-      is_within(labels, to, total_at(labels, from), depth_at(labels, from) + 1)
+      has_label_as_good_as(labels, to, total_at(labels, from), step_count_at(labels, from) + 1)
     })
       and (if cost_of(colors[from], colors[to], :full) is some(cost) {
-        is_within(labels, to, total_at(labels, from) + cost, depth_at(labels, from) + 1)
+        has_label_as_good_as(
+          labels,
+          to,
+          total_at(labels, from) + cost,
+          step_count_at(labels, from) + 1,
+        )
       })
-      and (if may_skip_full_purge(booth, colors[from], colors[to])
+      and (if may_leave_a_trace(booth, colors[from], colors[to])
           and cost_of(colors[from], colors[to], :partial) is some(cost) {
-            is_within(labels, to, total_at(labels, from) + cost, depth_at(labels, from) + 1)
+            has_label_as_good_as(
+              labels,
+              to,
+              total_at(labels, from) + cost,
+              step_count_at(labels, from) + 1,
+            )
           })
   }
 }
@@ -217,11 +228,13 @@ proof fn crosses_the_frontier(
   reserved: Set<Text>,
   cost_of: fn(Color, Color, Purge) -> Cost?,
 ) {
-  require labels.size == colors.size, has_distinct_names(colors), is_within(labels, start, 0, 0)
+  require labels.size == colors.size,
+    has_distinct_names(colors),
+    has_label_as_good_as(labels, start, 0, 0)
   require settled_are_extended(labels, colors, start, booth, reserved, cost_of, but: none)
   require is_rival(steps, colors, start, end, booth, reserved, cost_of)
   claim any at in 0..labels.size {
-    is_within(labels, at, total_cost(steps), steps.size)
+    has_label_as_good_as(labels, at, total_cost(steps), steps.size)
       and (at == end or not is_settled(labels, at))
   }
 
@@ -245,12 +258,12 @@ spec fn is_best(
 ) -> Bool {
   every other: List<Step> {
     if is_rival(other, colors, start, end, booth, reserved, cost_of) {
-      is_within(labels, end, total_cost(other), other.size)
+      has_label_as_good_as(labels, end, total_cost(other), other.size)
     }
   }
 }
 
-// A color's label is the best once no unsettled color is nearer.
+// A color's label is the best once no unsettled label is better.
 proof fn finds_the_best(
   end: Int,
   labels: [Label?],
@@ -260,11 +273,13 @@ proof fn finds_the_best(
   reserved: Set<Text>,
   cost_of: fn(Color, Color, Purge) -> Cost?,
 ) {
-  require labels.size == colors.size, has_distinct_names(colors), is_within(labels, start, 0, 0)
+  require labels.size == colors.size,
+    has_distinct_names(colors),
+    has_label_as_good_as(labels, start, 0, 0)
   require settled_are_extended(labels, colors, start, booth, reserved, cost_of, but: none)
   require every at in 0..labels.size {
     if labels[at] is some(label) and not label.is_settled {
-      is_within(labels, end, label.total, label.step_count)
+      has_label_as_good_as(labels, end, label.total, label.step_count)
     }
   }
 
@@ -272,7 +287,7 @@ proof fn finds_the_best(
 
   prove every other: List<Step> {
     if is_rival(other, colors, start, end, booth, reserved, cost_of) {
-      is_within(labels, end, total_cost(other), other.size)
+      has_label_as_good_as(labels, end, total_cost(other), other.size)
     }
   } by {
     crosses_the_frontier(other, end, labels, colors, start, booth, reserved, cost_of)
