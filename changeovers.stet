@@ -26,7 +26,7 @@ fn ask_for_all<E>(
 ) -> List<List<Quote>> fails E {
   proved require has_distinct_names(colors)
   claim if succeeds { are_rows_of(result, colors, cost_of) }
-  claim if succeeds { are_rows_as_quoted(result, colors) }
+  claim if succeeds { are_rows_quoted(result, colors) }
   claim before ask_for_shift(a, b, purge) { a != b and ask_for_shift(a, b, purge) never called }
   claim before ask_for_shift(a, b, _) { not is_purge_needless(:production, a, b) }
   claim ask_for_shift.calls.size <= 2 * colors.size * (colors.size - 1)
@@ -38,14 +38,14 @@ fn ask_for_all<E>(
   for i, from in colors {
     invariant rows.size == i and every row in rows { row.size == colors.size }
     invariant are_rows_of(rows, colors, cost_of)
-    invariant are_rows_as_quoted(rows, colors)
+    invariant are_rows_quoted(rows, colors)
     invariant every k in i..colors.size { ask_for_shift(colors[k]) never called }
     invariant ask_for_shift.calls.size <= 2 * i * (colors.size - 1)
 
     var row = List<Quote>()
     for j, to in colors {
       invariant row.size == j and is_row_of(row, from, colors, cost_of)
-      invariant are_rows_as_quoted(rows, colors) and is_row_as_quoted(row, from, colors)
+      invariant are_rows_quoted(rows, colors) and is_row_quoted(row, from, colors)
       invariant every k in i + 1..colors.size { ask_for_shift(colors[k]) never called }
       invariant every k in j..colors.size { ask_for_shift(from, colors[k]) never called }
       invariant ask_for_shift.calls.size
@@ -66,24 +66,12 @@ fn quote_for<E>(
   to: Color,
   cost_of: readonly fn(Color, Color, Purge) -> Cost? fails E,
 ) -> Quote fails E {
-  if from == to or needs_no_purge(:production, from, to) {
-    return Quote { full: none, partial: none }
-  }
+  least = least_purge(:production, from, to)
+  if least == :no or from == to { return Quote { full: none, partial: none } }
 
   full = ask_for_shift(from, to, :full, cost_of)
-  if not may_leave_a_trace(:production, from, to) { return Quote { full, partial: none } }
-  Quote { full, partial: ask_for_shift(from, to, :partial, cost_of) }
-}
-
-// Every lookup for a shift goes through here, so that claims can name it. It isn't `ask`, since the
-// searches call that to read the sheet.
-fn ask_for_shift<E>(
-  from: Color,
-  to: Color,
-  purge: Purge,
-  cost_of: readonly fn(Color, Color, Purge) -> Cost? fails E,
-) -> Cost? fails E {
-  cost_of(from, to, purge)
+  partial = if least == :partial { ask_for_shift(from, to, :partial, cost_of) } else { none }
+  Quote { full, partial }
 }
 
 fn PriceSheet.price(self, from: Color, to: Color, purge: Purge) -> Cost? {

@@ -58,8 +58,8 @@ pub fn path_at_live_prices(palette: Palette, from: Str, to: Str) -> PurgePath? {
     purges_dark_to_light_fully(path.steps) and leaves_no_dark_trace(path.steps)
   }
 
-  // No lookup goes round `ask`, whose calls are the ones that the package's claims count.
-  claim LivePrices.quote.calls.size == purgepath.ask.calls.size
+  // No lookup goes round `ask_for_path`, whose calls are the ones that the package's claims count.
+  claim LivePrices.quote.calls.size == purgepath.ask_for_path.calls.size
 
   // Nothing more is asked of a table that has failed.
   claim before LivePrices.quote { LivePrices.quote never failed }
@@ -79,7 +79,7 @@ pub fn test_booth_path_at_live_prices(palette: Palette, from: Str, to: Str) -> P
 
   claim if succeeds and result is some(path) { is_well_formed(path, palette, from, to) }
   claim if succeeds and result is some(path) { mixes_only_relatives(path.steps) }
-  claim LivePrices.quote.calls.size == purgepath.ask.calls.size
+  claim LivePrices.quote.calls.size == purgepath.ask_for_path.calls.size
   claim before LivePrices.quote { LivePrices.quote never failed }
 
   palette.cheapest_path_for_test_booth(from, to, LivePrices.quote)
@@ -114,7 +114,7 @@ pub fn path_at_slow_prices(palette: Palette, from: Str, to: Str) -> PurgePath? {
     purges_dark_to_light_fully(path.steps) and leaves_no_dark_trace(path.steps)
   }
 
-  claim SlowPrices.quote.calls.size == purgepath.ask.calls.size
+  claim SlowPrices.quote.calls.size == purgepath.ask_for_path.calls.size
   claim before wait_for_quote { wait_for_quote never failed }
 
   palette.cheapest_path(from, to, wait_for_quote)
@@ -131,7 +131,7 @@ pub fn test_booth_path_at_slow_prices(palette: Palette, from: Str, to: Str) -> P
 
   claim if succeeds and result is some(path) { is_well_formed(path, palette, from, to) }
   claim if succeeds and result is some(path) { mixes_only_relatives(path.steps) }
-  claim SlowPrices.quote.calls.size == purgepath.ask.calls.size
+  claim SlowPrices.quote.calls.size == purgepath.ask_for_path.calls.size
   claim before wait_for_quote { wait_for_quote never failed }
 
   palette.cheapest_path_for_test_booth(from, to, wait_for_quote)

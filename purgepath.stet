@@ -2,6 +2,7 @@
 
 pub module
 
+part lookup
 part search
 part shift
 part refusals
@@ -11,6 +12,7 @@ part order
 part plan
 part specs/path
 part specs/shift
+part specs/lookup
 part proofs/search
 part proofs/changeovers
 part proofs/batches
@@ -105,11 +107,11 @@ pub fn Palette.cheapest_path<E>(
   }
 
   // The same two rules for a table that's changing, in terms of the answers that it gave.
-  claim if succeeds and result is some(path) { is_as_quoted(path.steps) }
+  claim if succeeds and result is some(path) { are_quoted_for_path(path.steps) }
   claim every prices: Table {
     every other: List<Step> {
       if succeeds
-          and fits_the_answers(prices)
+          and fits_quotes_for_path(prices)
           and leads(other, @colors, from, to)
           and is_listed(other, prices)
           and purges_dark_to_light_fully(other) {
@@ -119,9 +121,9 @@ pub fn Palette.cheapest_path<E>(
   }
 
   // No price is asked for twice, none from a color to itself, and none where no purge is needed.
-  claim before ask(a, b, purge) { a != b and ask(a, b, purge) never called }
-  claim before ask(a, b, _) { not is_purge_needless(:production, a, b) }
-  claim ask.calls.size <= @colors.size * (@colors.size - 1)
+  claim before ask_for_path(a, b, purge) { a != b and ask_for_path(a, b, purge) never called }
+  claim before ask_for_path(a, b, _) { not is_purge_needless(:production, a, b) }
+  claim ask_for_path.calls.size <= @colors.size * (@colors.size - 1)
 
   search(@colors, @position_of(from), @position_of(to), :production, cost_of)
 }
@@ -149,11 +151,11 @@ pub restricted fn Palette.cheapest_path_for_test_booth<E>(
     }
   }
 
-  claim if succeeds and result is some(path) { is_as_quoted(path.steps) }
+  claim if succeeds and result is some(path) { are_quoted_for_path(path.steps) }
   claim every prices: Table {
     every other: List<Step> {
       if succeeds
-          and fits_the_answers(prices)
+          and fits_quotes_for_path(prices)
           and leads(other, @colors, from, to)
           and is_listed(other, prices) {
         result is some(path) and is_no_worse(path.steps, other)
@@ -161,9 +163,9 @@ pub restricted fn Palette.cheapest_path_for_test_booth<E>(
     }
   }
 
-  claim before ask(a, b, purge) { a != b and ask(a, b, purge) never called }
-  claim before ask(a, b, _) { not is_purge_needless(:sample_panels, a, b) }
-  claim ask.calls.size <= @colors.size * (@colors.size - 1)
+  claim before ask_for_path(a, b, purge) { a != b and ask_for_path(a, b, purge) never called }
+  claim before ask_for_path(a, b, _) { not is_purge_needless(:sample_panels, a, b) }
+  claim ask_for_path.calls.size <= @colors.size * (@colors.size - 1)
 
   search(@colors, @position_of(from), @position_of(to), :sample_panels, cost_of)
 }
@@ -178,16 +180,3 @@ type Booth = production | sample_panels
 // the full purge, even in a program that bans opt-outs. A shift's searches are proved not to.
 claim never uses search except [Palette.cheapest_path, Palette.cheapest_path_for_test_booth]
 claim never uses label_colors except [search, PriceSheet.labels_from]
-
-// Whether a trace of one color may stay in the line for the next, as it does after a partial purge.
-fn may_leave_a_trace(booth: Booth, from: Color, to: Color) -> Bool {
-  booth == :sample_panels or from.shade == :light or to.shade == :dark
-}
-
-// Relatives need no purge at all, unless that would leave a trace of a dark color in a light one.
-fn needs_no_purge(booth: Booth, from: Color, to: Color) -> Bool {
-  from.family is some(family)
-    and to.family == family
-    and not family.is_blank()
-    and may_leave_a_trace(booth, from, to)
-}

@@ -38,7 +38,7 @@ fn search<E>(
     }
   }
 
-  claim if succeeds and result is some(path) { is_as_quoted(path.steps) }
+  claim if succeeds and result is some(path) { are_quoted_for_path(path.steps) }
   claim every prices: Table {
     every other: List<Step> {
       if succeeds and is_live_rival(other, prices, colors, start, goal, booth) {
@@ -47,9 +47,9 @@ fn search<E>(
     }
   }
 
-  claim before ask(a, b, purge) { a != b and ask(a, b, purge) never called }
-  claim before ask(a, b, _) { not is_purge_needless(booth, a, b) }
-  claim ask.calls.size <= colors.size * (colors.size - 1)
+  claim before ask_for_path(a, b, purge) { a != b and ask_for_path(a, b, purge) never called }
+  claim before ask_for_path(a, b, _) { not is_purge_needless(booth, a, b) }
+  claim ask_for_path.calls.size <= colors.size * (colors.size - 1)
 
   path_between(start, goal, colors, label_colors(colors, start, goal, booth, Set(), cost_of))
 }
@@ -77,7 +77,7 @@ fn label_colors<E>(
   claim if succeeds { links_are_quoted(result, colors) }
   claim every prices: Table {
     every end in 0..colors.size {
-      if succeeds and fits_the_answers(prices) and (goal is none or goal == end) {
+      if succeeds and fits_quotes_for_path(prices) and (goal is none or goal == end) {
         is_best(
           end,
           result,
@@ -91,9 +91,9 @@ fn label_colors<E>(
     }
   }
 
-  claim before ask(a, b, purge) { a != b and ask(a, b, purge) never called }
-  claim before ask(a, b, _) { not is_purge_needless(booth, a, b) }
-  claim ask.calls.size <= colors.size * (colors.size - 1)
+  claim before ask_for_path(a, b, purge) { a != b and ask_for_path(a, b, purge) never called }
+  claim before ask_for_path(a, b, _) { not is_purge_needless(booth, a, b) }
+  claim ask_for_path.calls.size <= colors.size * (colors.size - 1)
 
   var labels = List<Label?>.filled(colors.size, none)
   labels[start] = Label { total: 0, step_count: 0, link: none }
@@ -105,7 +105,7 @@ fn label_colors<E>(
     invariant links_are_quoted(labels, colors)
     invariant settled_are_extended_live(labels, colors, start, booth, reserved, but: none)
     invariant only_asked_from_settled(labels, colors)
-    invariant ask.calls.size <= lookups_for(settled_count(labels), colors.size)
+    invariant ask_for_path.calls.size <= lookups_for(settled_count(labels), colors.size)
     decreases labels.size - settled_count(labels)
 
     if at == goal { break }
@@ -126,8 +126,8 @@ fn label_colors<E>(
       invariant settled_are_extended_live(labels, colors, start, booth, reserved, but: at)
       invariant is_extended_live(at, next, labels, colors, booth)
       invariant only_asked_from_settled(labels, colors)
-      invariant every k in next..colors.size { ask(colors[at], colors[k]) never called }
-      invariant ask.calls.size
+      invariant every k in next..colors.size { ask_for_path(colors[at], colors[k]) never called }
+      invariant ask_for_path.calls.size
         <= lookups_for(settled_before, colors.size) + 2 * (next - settled_count(labels[..next]))
 
       if labels[next] is some(known) and known.is_settled { continue }
@@ -135,7 +135,7 @@ fn label_colors<E>(
       // This color is unsettled, so its two lookups are within the limit.
       prove settled_count(labels)
         == settled_count(labels[..next]) + settled_count(labels[next + 1..])
-      prove ask.calls.size + 2 <= lookups_for(settled_before + 1, colors.size)
+      prove ask_for_path.calls.size + 2 <= lookups_for(settled_before + 1, colors.size)
       prove lookups_for(settled_before + 1, colors.size) <= colors.size * (colors.size - 1)
 
       (purge, cost) = cheapest_step(colors[at], color, booth, cost_of) else continue
@@ -156,7 +156,7 @@ fn label_colors<E>(
 
   prove every prices: Table {
     every end in 0..colors.size {
-      if fits_the_answers(prices) and (goal is none or goal == end) {
+      if fits_quotes_for_path(prices) and (goal is none or goal == end) {
         is_best(
           end,
           labels,
@@ -222,27 +222,17 @@ fn cheapest_step<E>(
   booth: Booth,
   cost_of: readonly fn(Color, Color, Purge) -> Cost? fails E,
 ) -> (StepPurge, Cost)? fails E {
-  if needs_no_purge(booth, from, to) { return (:no, 0) }
+  least = least_purge(booth, from, to)
+  if least == :no { return (:no, 0) }
 
-  full = ask(from, to, :full, cost_of)
-  partial = if may_leave_a_trace(booth, from, to) { ask(from, to, :partial, cost_of) } else { none }
-
+  full = ask_for_path(from, to, :full, cost_of)
+  partial = if least == :partial { ask_for_path(from, to, :partial, cost_of) } else { none }
   match (full, partial) {
     (some(a), some(b)) => if a <= b { (:full, a) } else { (:partial, b) }
     (some(cost), none) => (:full, cost)
     (none, some(cost)) => (:partial, cost)
     (none, none) => none
   }
-}
-
-// Every lookup goes through here, since a claim can't name a parameter's calls.
-fn ask<E>(
-  from: Color,
-  to: Color,
-  purge: Purge,
-  cost_of: readonly fn(Color, Color, Purge) -> Cost? fails E,
-) -> Cost? fails E {
-  cost_of(from, to, purge)
 }
 
 fn path_between(start: Size, goal: Size, colors: [Color], labels: [Label?]) -> PurgePath? {

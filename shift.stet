@@ -53,11 +53,11 @@ pub fn Palette.plan_shift<E>(
   }
 
   // The same three rules for a table that's changing, in terms of the answers that it gave.
-  claim if succeeds and result is some(plan) { is_plan_as_quoted(plan) }
+  claim if succeeds and result is some(plan) { is_plan_quoted(plan) }
   claim every prices: Table {
     every other: ShiftPlan {
       if succeeds
-          and fits_the_shift_answers(prices)
+          and fits_quotes_for_shift(prices)
           and keeps_the_rules(other, shift, @colors)
           and every_changeover(other, steps => is_listed(steps, prices)) {
         result is some(plan) and plan.cost <= total_of(other)
@@ -66,7 +66,7 @@ pub fn Palette.plan_shift<E>(
   }
 
   claim every prices: Table {
-    if succeeds and fits_the_shift_answers(prices) and result is some(plan) {
+    if succeeds and fits_quotes_for_shift(prices) and result is some(plan) {
       every_changeover(
         plan,
         steps => is_best_changeover(
@@ -91,7 +91,7 @@ pub fn Palette.plan_shift<E>(
   sheet = PriceSheet { colors: @colors, positions, rows: ask_for_all(@colors, cost_of) }
   proof prices_plans_alike(sheet, shift, cost_of)
   prove every prices: Table {
-    if fits_the_shift_answers(prices) {
+    if fits_quotes_for_shift(prices) {
       prices_alike(sheet, shift, (a, b, purge) => prices.get((a, b, purge)))
     }
   } by {
@@ -102,7 +102,7 @@ pub fn Palette.plan_shift<E>(
     if is_step_priced(step, (from, to, purge) => sheet.price(from, to, purge))
         and @colors.has(step.from)
         and @colors.has(step.to) {
-      was_step_answered(step)
+      is_quoted_for_shift(step)
     }
   }
 

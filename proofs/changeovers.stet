@@ -142,19 +142,23 @@ spec fn are_rows_of(
 
 // The same of a live lookup, in terms of the answers that it gave.
 
-spec fn is_answer(price: Cost?, from: Color, to: Color, purge: Purge) -> Bool {
-  if is_usable(from, to, purge) { was_answered(from, to, purge, price) } else { price is none }
-}
-
-spec fn is_row_as_quoted(row: [Quote], from: Color, colors: [Color]) -> Bool {
-  row.size <= colors.size and every at, quote in row {
-    is_answer(quote.full, from, colors[at], :full)
-      and is_answer(quote.partial, from, colors[at], :partial)
+spec fn is_entry_quoted(price: Cost?, from: Color, to: Color, purge: Purge) -> Bool {
+  if is_usable(from, to, purge) {
+    is_quote_for_shift(from, to, purge, price)
+  } else {
+    price is none
   }
 }
 
-spec fn are_rows_as_quoted(rows: [List<Quote>], colors: [Color]) -> Bool {
-  rows.size <= colors.size and every at, row in rows { is_row_as_quoted(row, colors[at], colors) }
+spec fn is_row_quoted(row: [Quote], from: Color, colors: [Color]) -> Bool {
+  row.size <= colors.size and every at, quote in row {
+    is_entry_quoted(quote.full, from, colors[at], :full)
+      and is_entry_quoted(quote.partial, from, colors[at], :partial)
+  }
+}
+
+spec fn are_rows_quoted(rows: [List<Quote>], colors: [Color]) -> Bool {
+  rows.size <= colors.size and every at, row in rows { is_row_quoted(row, colors[at], colors) }
 }
 
 // The sheet only differs from the table in leaving out the purges that aren't needed.

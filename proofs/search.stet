@@ -296,7 +296,9 @@ proof fn finds_the_best(
 
 // No price has been asked for out of a color that's still to be settled.
 spec fn only_asked_from_settled(labels: [Label?], colors: [Color]) -> Bool {
-  every at in 0..colors.size { is_settled(labels, at) or ask(colors[at]) never called }
+  every at in 0..colors.size {
+    is_settled(labels, at) or ask_for_path(colors[at]) never called
+  }
 }
 
 // The most lookups that it takes to settle some of the colors. Each one asks for two prices to
@@ -311,7 +313,7 @@ spec fn lookups_for(settled: Int, color_count: Int) -> Int {
 
 spec fn links_are_quoted(labels: [Label?], colors: [Color]) -> Bool {
   every at in 0..labels.size {
-    if step_into(at, labels, colors) is some(step) { was_quoted(step) }
+    if step_into(at, labels, colors) is some(step) { is_quoted_for_path(step) }
   }
 }
 
@@ -323,7 +325,7 @@ spec fn is_extended_live(
   booth: Booth,
 ) -> Bool {
   every prices: Table {
-    if fits_the_answers(prices) {
+    if fits_quotes_for_path(prices) {
       is_extended(from, count, labels, colors, booth, (a, b, purge) => prices.get((a, b, purge)))
     }
   }
@@ -338,7 +340,7 @@ spec fn settled_are_extended_live(
   but: Int?,
 ) -> Bool {
   every prices: Table {
-    if fits_the_answers(prices) {
+    if fits_quotes_for_path(prices) {
       settled_are_extended(
         labels,
         colors,
@@ -360,7 +362,7 @@ spec fn is_live_rival(
   goal: Int,
   booth: Booth,
 ) -> Bool {
-  fits_the_answers(prices)
+  fits_quotes_for_path(prices)
     and is_rival(
       steps,
       colors,

@@ -81,26 +81,3 @@ spec fn purge_of(step: Step) -> Purge? {
     :no => none
   }
 }
-
-// The lookup gave each purge's price during this call.
-spec fn is_as_quoted(steps: [Step]) -> Bool {
-  every step in steps { was_quoted(step) }
-}
-
-spec fn was_quoted(step: Step) -> Bool {
-  step.purge == :no or any ask(from, to, purge) returned answer {
-    from == step.from and to == step.to and purge == purge_of(step) and answer == step.cost
-  }
-}
-
-type Table = Map<(Color, Color, Purge), Cost>
-
-// The table agrees with each answer of the lookup during this call, and may say anything about the
-// rest. There's always such a table, since no price is asked for twice.
-spec fn fits_the_answers(prices: Table) -> Bool {
-  every ask(from, to, purge) returned answer { prices.get((from, to, purge)) == answer }
-}
-
-spec fn is_listed(steps: [Step], prices: Table) -> Bool {
-  is_priced(steps, (from, to, purge) => prices.get((from, to, purge)))
-}

@@ -96,31 +96,6 @@ pub spec fn every_changeover(plan: ShiftPlan, holds: fn([Step]) -> Bool) -> Bool
     and if plan.closing is some(path) { holds(path.steps) }
 }
 
-// The lookup gave each purge's price during this call.
-spec fn is_plan_as_quoted(plan: ShiftPlan) -> Bool {
-  (every planned in plan.jobs { were_answered(planned.changeover.steps) })
-    and if plan.closing is some(path) { were_answered(path.steps) }
-}
-
-spec fn were_answered(steps: [Step]) -> Bool {
-  every step in steps { was_step_answered(step) }
-}
-
-spec fn was_step_answered(step: Step) -> Bool {
-  if purge_of(step) is some(purge) { was_answered(step.from, step.to, purge, step.cost) }
-}
-
-spec fn was_answered(from: Color, to: Color, purge: Purge, price: Cost?) -> Bool {
-  any ask_for_shift(a, b, kind) returned answer {
-    a == from and b == to and kind == purge and answer == price
-  }
-}
-
-// There's always such a table, since no price is asked for twice.
-spec fn fits_the_shift_answers(prices: Table) -> Bool {
-  every ask_for_shift(from, to, purge) returned answer { prices.get((from, to, purge)) == answer }
-}
-
 // The reasons to refuse a shift.
 
 pub spec fn is_acceptable(shift: Shift, colors: [Color]) -> Bool {
