@@ -78,15 +78,7 @@ fn label_colors<E>(
   claim every prices: Table {
     every end in 0..colors.size {
       if succeeds and fits_quotes_for_path(prices) and (goal is none or goal == end) {
-        is_best(
-          end,
-          result,
-          colors,
-          start,
-          booth,
-          reserved,
-          (a, b, purge) => prices.get((a, b, purge)),
-        )
+        in_table(prices, listed => is_best(end, result, colors, start, booth, reserved, listed))
       }
     }
   }
@@ -157,15 +149,7 @@ fn label_colors<E>(
   prove every prices: Table {
     every end in 0..colors.size {
       if fits_quotes_for_path(prices) and (goal is none or goal == end) {
-        is_best(
-          end,
-          labels,
-          colors,
-          start,
-          booth,
-          reserved,
-          (a, b, purge) => prices.get((a, b, purge)),
-        )
+        in_table(prices, listed => is_best(end, labels, colors, start, booth, reserved, listed))
       }
     }
   } by {

@@ -69,12 +69,7 @@ pub fn Palette.plan_shift<E>(
     if succeeds and fits_quotes_for_shift(prices) and result is some(plan) {
       every_changeover(
         plan,
-        steps => is_best_changeover(
-          steps,
-          shift,
-          @colors,
-          (a, b, purge) => prices.get((a, b, purge)),
-        ),
+        steps => in_table(prices, listed => is_best_changeover(steps, shift, @colors, listed)),
       )
     }
   }
@@ -92,7 +87,7 @@ pub fn Palette.plan_shift<E>(
   proof prices_plans_alike(sheet, shift, cost_of)
   prove every prices: Table {
     if fits_quotes_for_shift(prices) {
-      prices_alike(sheet, shift, (a, b, purge) => prices.get((a, b, purge)))
+      in_table(prices, listed => prices_alike(sheet, shift, listed))
     }
   } by {
     prices_plans_alike(sheet, shift, (a, b, purge) => prices.get((a, b, purge)))

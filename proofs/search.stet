@@ -326,7 +326,7 @@ spec fn is_extended_live(
 ) -> Bool {
   every prices: Table {
     if fits_quotes_for_path(prices) {
-      is_extended(from, count, labels, colors, booth, (a, b, purge) => prices.get((a, b, purge)))
+      in_table(prices, listed => is_extended(from, count, labels, colors, booth, listed))
     }
   }
 }
@@ -341,14 +341,9 @@ spec fn settled_are_extended_live(
 ) -> Bool {
   every prices: Table {
     if fits_quotes_for_path(prices) {
-      settled_are_extended(
-        labels,
-        colors,
-        start,
-        booth,
-        reserved,
-        (a, b, purge) => prices.get((a, b, purge)),
-        but,
+      in_table(
+        prices,
+        listed => settled_are_extended(labels, colors, start, booth, reserved, listed, but),
       )
     }
   }
@@ -363,13 +358,5 @@ spec fn is_live_rival(
   booth: Booth,
 ) -> Bool {
   fits_quotes_for_path(prices)
-    and is_rival(
-      steps,
-      colors,
-      start,
-      goal,
-      booth,
-      Set(),
-      (a, b, purge) => prices.get((a, b, purge)),
-    )
+    and in_table(prices, listed => is_rival(steps, colors, start, goal, booth, Set(), listed))
 }

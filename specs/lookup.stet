@@ -5,8 +5,13 @@ part of purgepath
 
 type Table = Map<(Color, Color, Purge), Cost>
 
+// Whether a rule holds of the lookup that reads this table.
+spec fn in_table(prices: Table, holds: fn(fn(Color, Color, Purge) -> Cost?) -> Bool) -> Bool {
+  holds((from, to, purge) => prices.get((from, to, purge)))
+}
+
 spec fn is_listed(steps: [Step], prices: Table) -> Bool {
-  is_priced(steps, (from, to, purge) => prices.get((from, to, purge)))
+  in_table(prices, listed => is_priced(steps, listed))
 }
 
 // The lookup gave this answer during this call.
