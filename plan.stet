@@ -55,7 +55,7 @@ fn plan_in_order(order: [Job], shift: Shift, changeovers: Changeovers) -> ShiftP
 
     proof is_stuck_for_good(order, at + 1, shift, changeovers)
     changeover = try changeovers.path(in_line, job.color)
-    proof no_changeover_is_better(changeover, in_line, job.color, shift, changeovers)
+    proof finds_the_best_changeover(changeover, in_line, job.color, shift, changeovers)
     cost += changeover.cost
     jobs.push(PlannedJob { job, changeover })
     in_line = job.color
@@ -63,6 +63,6 @@ fn plan_in_order(order: [Job], shift: Shift, changeovers: Changeovers) -> ShiftP
 
   closing_color = shift.closing else return ShiftPlan { jobs, closing: none, cost }
   closing = try changeovers.path(in_line, closing_color)
-  proof no_changeover_is_better(closing, in_line, closing_color, shift, changeovers)
+  proof finds_the_best_changeover(closing, in_line, closing_color, shift, changeovers)
   ShiftPlan { jobs, cost: cost + closing.cost, closing }
 }

@@ -49,7 +49,10 @@ pub fn Palette.plan_shift<E>(
   }
 
   claim if succeeds and result is some(plan) {
-    every_changeover(plan, steps => is_best_changeover(steps, shift, @colors, cost_of))
+    every_changeover(
+      plan,
+      steps => is_best_changeover(steps, shift, @colors, other => is_priced(other, cost_of)),
+    )
   }
 
   // The same three rules for a table that's changing, in terms of the answers that it gave.
@@ -69,7 +72,7 @@ pub fn Palette.plan_shift<E>(
     if succeeds and fits_quotes_for_shift(prices) and result is some(plan) {
       every_changeover(
         plan,
-        steps => in_table(prices, listed => is_best_changeover(steps, shift, @colors, listed)),
+        steps => is_best_changeover(steps, shift, @colors, other => is_listed(other, prices)),
       )
     }
   }

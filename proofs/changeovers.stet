@@ -61,17 +61,40 @@ spec fn changeover_step_count(from: Str, to: Str, changeovers: Changeovers) -> I
   step_count_at(try changeovers.labels.get(from), try changeovers.sheet.positions.get(to))
 }
 
-// Like is_best_changeover, at the sheet's prices.
-spec fn is_best_on_sheet(steps: [Step], shift: Shift, sheet: PriceSheet) -> Bool {
-  steps.size == 0 or every other: PurgePath {
-    if is_changeover(other, steps[0].from.name, steps[steps.size - 1].to.name, shift, sheet.colors)
-        and is_on_sheet_where_needed(other.steps, sheet) {
-      is_no_worse(steps, other.steps)
-    }
-  }
+// Any changeover that keeps the rules is a rival of the search's, so it's no cheaper, and at the
+// same cost it has no fewer steps.
+proof fn no_changeover_is_better(
+  other: PurgePath,
+  from: Str,
+  to: Str,
+  shift: Shift,
+  changeovers: Changeovers,
+) {
+  require is_for(changeovers, shift), changeovers.labels.has(from)
+  require is_changeover(other, from, to, shift, changeovers.sheet.colors),
+    is_on_sheet_where_needed(other.steps, changeovers.sheet)
+  claim changeover_cost(from, to, changeovers) is some(cost)
+    and changeover_step_count(from, to, changeovers) is some(step_count)
+    and ranks_no_lower(cost, step_count, total_cost(other.steps), other.steps.size)
+
+  sheet = changeovers.sheet
+  prove sheet.positions.has(from) and sheet.positions.has(to)
+  prove is_rival(
+    other.steps,
+    sheet.colors,
+    sheet.positions[from],
+    sheet.positions[to],
+    :production,
+    changeovers.reserved,
+    (a, b, purge) => sheet.price(a, b, purge),
+  )
 }
 
-proof fn no_changeover_is_better(
+spec fn is_best_on_sheet(steps: [Step], shift: Shift, sheet: PriceSheet) -> Bool {
+  is_best_changeover(steps, shift, sheet.colors, other => is_on_sheet_where_needed(other, sheet))
+}
+
+proof fn finds_the_best_changeover(
   path: PurgePath,
   from: Str,
   to: Str,
@@ -83,22 +106,13 @@ proof fn no_changeover_is_better(
     changeover_step_count(from, to, changeovers) == path.steps.size
   claim is_best_on_sheet(path.steps, shift, changeovers.sheet)
 
-  sheet = changeovers.sheet
   prove every other: PurgePath {
-    if is_changeover(other, from, to, shift, sheet.colors)
-        and is_on_sheet_where_needed(other.steps, sheet) {
+    if is_changeover(other, from, to, shift, changeovers.sheet.colors)
+        and is_on_sheet_where_needed(other.steps, changeovers.sheet) {
       is_no_worse(path.steps, other.steps)
     }
   } by {
-    prove is_rival(
-      other.steps,
-      sheet.colors,
-      sheet.positions[from],
-      sheet.positions[to],
-      :production,
-      changeovers.reserved,
-      (a, b, purge) => sheet.price(a, b, purge),
-    )
+    no_changeover_is_better(other, from, to, shift, changeovers)
   }
 }
 
@@ -183,7 +197,7 @@ spec fn prices_alike(
   })
     and every steps: List<Step> {
       if is_best_on_sheet(steps, shift, sheet) {
-        is_best_changeover(steps, shift, sheet.colors, cost_of)
+        is_best_changeover(steps, shift, sheet.colors, other => is_priced(other, cost_of))
       }
     }
 }
@@ -220,7 +234,7 @@ proof fn prices_plans_alike(
   // both.
   prove every steps: List<Step> {
     if is_best_on_sheet(steps, shift, sheet) {
-      is_best_changeover(steps, shift, sheet.colors, cost_of)
+      is_best_changeover(steps, shift, sheet.colors, other => is_priced(other, cost_of))
     }
   }
 }

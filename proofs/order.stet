@@ -288,7 +288,7 @@ proof fn no_changeovers_are_cheaper(plan: ShiftPlan, shift: Shift, changeovers: 
       total_cost(plan.jobs[at].changeover.steps),
     )
   } by {
-    no_changeover_is_cheaper(
+    no_changeover_is_better(
       plan.jobs[at].changeover,
       color_before(at, plan.jobs, shift),
       order[at].color,
@@ -301,7 +301,7 @@ proof fn no_changeovers_are_cheaper(plan: ShiftPlan, shift: Shift, changeovers: 
 
   // The closing changeover counts too.
   if plan.closing is some(path) and shift.closing is some(to) {
-    no_changeover_is_cheaper(
+    no_changeover_is_better(
       path,
       color_before(order.size, plan.jobs, shift),
       to,
@@ -327,31 +327,6 @@ proof fn adds_up_to_no_more(plan: ShiftPlan, count: Int, shift: Shift, changeove
   decreases count
 
   if count > 0 { adds_up_to_no_more(plan, count - 1, shift, changeovers) }
-}
-
-proof fn no_changeover_is_cheaper(
-  path: PurgePath,
-  from: Str,
-  to: Str,
-  shift: Shift,
-  changeovers: Changeovers,
-) {
-  require is_for(changeovers, shift), changeovers.labels.has(from)
-  require is_changeover(path, from, to, shift, changeovers.sheet.colors),
-    is_on_sheet_where_needed(path.steps, changeovers.sheet)
-  claim is_at_most(changeover_cost(from, to, changeovers), total_cost(path.steps))
-
-  sheet = changeovers.sheet
-  prove sheet.positions.has(from) and sheet.positions.has(to)
-  prove is_rival(
-    path.steps,
-    sheet.colors,
-    sheet.positions[from],
-    sheet.positions[to],
-    :production,
-    changeovers.reserved,
-    (a, b, purge) => sheet.price(a, b, purge),
-  )
 }
 
 proof fn no_order_is_cheaper(order: [Job], outlook: Outlook) {

@@ -71,16 +71,17 @@ spec fn is_changeover(path: PurgePath, from: Str, to: Str, shift: Shift, colors:
     and every at in 1..path.steps.size { not shift.reserved.has(path.steps[at].from.name) }
 }
 
-// No changeover between the same two colors is cheaper, or costs the same in fewer steps.
+// No changeover between the same two colors that's on offer is cheaper, or costs the same in fewer
+// steps.
 spec fn is_best_changeover(
   steps: [Step],
   shift: Shift,
   colors: [Color],
-  cost_of: fn(Color, Color, Purge) -> Cost?,
+  is_on_offer: fn([Step]) -> Bool,
 ) -> Bool {
   steps.size == 0 or every other: PurgePath {
     if is_changeover(other, steps[0].from.name, steps[steps.size - 1].to.name, shift, colors)
-        and is_priced(other.steps, cost_of) {
+        and is_on_offer(other.steps) {
       is_no_worse(steps, other.steps)
     }
   }
