@@ -20,6 +20,35 @@ fn positions_of(colors: [Color]) -> Map<Text, Size> {
   positions
 }
 
+// Asks for every price that a changeover could use. Its claims let a proof about the sheet's prices
+// stand for the lookup's, whether its table is fixed or changing.
+fn PriceSheet.new<E>(
+  colors: [Color],
+  take positions: Map<Text, Size>,
+  cost_of: readonly fn(Color, Color, Purge) -> Cost? fails E,
+) -> PriceSheet fails E {
+  proved require has_distinct_names(colors), is_index(positions, colors)
+  claim if succeeds { result.colors == colors }
+  claim every shift: Shift {
+    if succeeds { prices_alike(result, shift, cost_of) }
+  } by {
+    prices_plans_alike(result, shift, cost_of)
+  }
+
+  claim if succeeds { is_sheet_quoted(result) }
+  claim every prices: Table {
+    every shift: Shift {
+      if succeeds and fits_quotes_for_shift(prices) {
+        in_table(prices, listed => prices_alike(result, shift, listed))
+      }
+    }
+  } by {
+    prices_plans_alike(result, shift, (a, b, purge) => prices.get((a, b, purge)))
+  }
+
+  PriceSheet { colors, positions, rows: ask_for_all(colors, cost_of) }
+}
+
 fn ask_for_all<E>(
   colors: [Color],
   cost_of: readonly fn(Color, Color, Purge) -> Cost? fails E,

@@ -86,23 +86,6 @@ pub fn Palette.plan_shift<E>(
   proof knows_the_colors(shift, positions, @colors)
   check_names(shift.jobs)
   waves = waves_of(shift.jobs)
-  sheet = PriceSheet { colors: @colors, positions, rows: ask_for_all(@colors, cost_of) }
-  proof prices_plans_alike(sheet, shift, cost_of)
-  prove every prices: Table {
-    if fits_quotes_for_shift(prices) {
-      in_table(prices, listed => prices_alike(sheet, shift, listed))
-    }
-  } by {
-    prices_plans_alike(sheet, shift, (a, b, purge) => prices.get((a, b, purge)))
-  }
-
-  prove every step: Step {
-    if is_step_priced(step, (from, to, purge) => sheet.price(from, to, purge))
-        and @colors.has(step.from)
-        and @colors.has(step.to) {
-      is_quoted_for_shift(step)
-    }
-  }
-
+  sheet = PriceSheet.new(@colors, positions, cost_of)
   cheapest_plan(waves, shift, sheet)
 }

@@ -175,6 +175,16 @@ spec fn are_rows_quoted(rows: [List<Quote>], colors: [Color]) -> Bool {
   rows.size <= colors.size and every at, row in rows { is_row_quoted(row, colors[at], colors) }
 }
 
+spec fn is_sheet_quoted(sheet: PriceSheet) -> Bool {
+  every step: Step {
+    if is_step_priced(step, (from, to, purge) => sheet.price(from, to, purge))
+        and sheet.colors.has(step.from)
+        and sheet.colors.has(step.to) {
+      is_quoted_for_shift(step)
+    }
+  }
+}
+
 // The sheet only differs from the table in leaving out the purges that aren't needed.
 spec fn is_priced_alike(
   steps: [Step],
