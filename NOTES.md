@@ -30,8 +30,7 @@ A shift's changeovers are paths, so the rules of a path hold for each of them.
 11. What I'm told about lookups and deadlines is true wherever the package can be used.
 
 ## Other rules
-- A color is just dark or light. Black to navy needs no full purge if both are dark.
-- Any color may be a flush color, unless a shift reserves it.
+- There are no degrees of dark or light, so black to navy needs no full purge if both are dark.
 - The names of colors and jobs are compared exactly, so "White" and "white" are different colors.
 - The path from a color to itself has no steps and costs 0, whatever the table says.
 - A price applies only in its own direction.
@@ -41,5 +40,4 @@ A shift's changeovers are paths, so the rules of a path hold for each of them.
   ones, such as a byte-order mark. The palette keeps the name as it was given.
 - The number of steps plays no part in a shift's order of jobs.
 - A wave's number may be 0 or negative, and a color may be reserved twice.
-- A shift with several things wrong is refused for an unknown color first, then for two jobs with
-  one name, and then for a wave's colors. An unknown starting color is named before any other.
+- If several colors aren't in the palette, and the starting color is one, that's the one named.

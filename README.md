@@ -1,10 +1,22 @@
 # purgepath
-A Stet package that chooses the cheapest way to purge a paint line from one color to the next. It
-goes through flush colors when that costs less, and uses a full purge for every step from a dark
-color to a light one. It skips the purge between [colors of one family](#families), and can also
-[plan a whole shift](#planning-a-shift) in its cheapest order.
+purgepath is a Stet package that finds the cheapest way to change a paint line from one color to
+another. It can also put a whole shift's jobs in their cheapest order.
 
-Add it to your project with `stet add DIR paint/purgepath`, where DIR is this folder.
+Before a line sprays a new color, the old one has to be cleaned out of its guns and hoses. That's
+called a **purge**, and it costs solvent, paint and time. A **full purge** leaves no trace of the
+old color, and a **partial purge** may leave one. Every color is either dark or light. Even a trace
+of a dark color shows in a light one, so a change from dark to light always takes a full purge. Only
+a [test booth](#test-booths) may skip it.
+
+It's sometimes cheaper to go through a third color, as from black to gray and then to white. A color
+that's loaded only on the way to another is a **flush color**. Each change of color is a **step**,
+and the steps from the color that's in the line to the one that you want are a **path**.
+
+## Getting a path
+Add the package to your project with `stet add DIR paint/purgepath`, where DIR is this folder.
+
+List your line's colors in a `Palette`, and write a **lookup**, which is a function that returns the
+price of one direct purge. Then ask the palette for a path.
 
 ```stet
 import paint/purgepath { Color, Cost, Palette, Purge }
@@ -42,26 +54,29 @@ That prints:
     partial purge to white
     total 50
 
+`Palette.new` fails with `DuplicateColor` if a name is listed twice. `cheapest_path` returns the
+path's `steps` and its `cost`, or none if the color can't be reached. It fails with `UnknownColor`
+if a name isn't in the palette. Any color in the palette may be used as a flush.
+
+Of the paths that cost least, you get one with the fewest steps. If a full purge and a partial one
+cost the same, the full one is used. A tie that remains may depend on the palette's order, but the
+same inputs always give the same path.
+
 demo/main.stet is a longer program, which reads its prices through a port. Build it with
 `stet build demo/main.stet -o tmp/demo`.
 
-| Call | What it does |
-|-|-|
-| `Palette.new(colors)` | Makes a palette. It fails with `DuplicateColor` if a name is listed twice. |
-| `palette.cheapest_path(from, to, cost_of)` | Returns the path's `steps` and `cost`, or none if `to` can't be reached. It fails with `UnknownColor` if a name isn't in the palette. |
-| `palette.cheapest_path_for_test_booth(from, to, cost_of)` | The same, but a dark-to-light step may be a partial purge, or no purge within a family, so **the dark color can show**. |
-| `palette.plan_shift(shift, cost_of)` | Returns the shift's `jobs` in running order, its `closing` changeover and its `cost`, or none if no order can be run. It has no test-booth form. |
+### Test booths
+A booth that only sprays sample panels may call `cheapest_path_for_test_booth`, with the same
+arguments. There a dark-to-light step may be a partial purge, or no purge within a family, so **the
+dark color can show**.
 
-Of the paths that cost least, you get one with the fewest steps, and a step with no purge counts as
-a step. A tie that remains may depend on the palette's order, but the same inputs always give the
-same path.
-
-The test-booth function is marked as an opt-out. To keep it out of a production program, put
+That function is marked as an opt-out. To keep it out of a production program, put
 `nobody may use other opt-outs` in that program's limits, in its package.stet.
 
 ## Families
-A color may name its `family`, such as the base paint that it's a tint of. A change between two
-colors of one family is a step whose `purge` is `:no`, and it costs 0.
+A color may name its `family`, such as the base paint that it's a tint of. Colors of one family are
+**relatives**, and one can follow another with no purge. Such a change is a step whose `purge` is
+`:no`. It costs 0, but still counts as a step.
 
 ```stet
 import paint/purgepath { Color, Cost, Palette, Purge }
@@ -109,8 +124,8 @@ That prints:
     load white with no purge
     total 40
 
-- It works in either direction, in both path calls and in a shift. It's chosen over any purge
-  between the same two colors, so the lookup isn't asked for their prices.
+- The purge is skipped in either direction, in both path calls and in a shift. That's chosen over
+  any purge between the same two colors, so the lookup isn't asked for their prices.
 - **A dark color still takes a full purge before a light one, even in its own family,** so that
   step needs a price. Only the test-booth function skips it.
 - A color that's passed through, like jet above, is a flush color. It never adds a step unless
@@ -126,9 +141,11 @@ family also counts when two colors are compared, so key a price table by name, o
 own colors.
 
 ## Planning a shift
-Give the color that's now in the line, and the jobs in booked order. Each job has a wave, such as
-the truck that it leaves on. You may also give a `closing` color to leave the line in, and
-`reserved` colors that are too costly or scarce to flush with.
+`plan_shift` chooses the order of a shift's jobs, and the path before each one, which is called its
+**changeover**. Give it the color that's now in the line, and the jobs in the order that they were
+booked. Each job has a **wave**, which is a number for a group of jobs that has to finish before the
+next begins, such as those that leave on one truck. You may also give a `closing` color to leave the
+line in, and `reserved` colors that are too costly or scarce to flush with.
 
 ```stet
 import paint/purgepath { Color, Cost, Job, Palette, Purge, PurgePath, Shift }
@@ -199,6 +216,8 @@ That prints:
 
 Wave 1 would cost only 13 with gray first, but black to white would then cost 90.
 
+A plan has the `jobs` in running order, the `closing` changeover and the total `cost`. The call
+returns none if no order can be run, and it has no test-booth form. A plan keeps these rules:
 - Every job of a lower wave runs before any of a higher one. Waves may be booked in any order.
 - Jobs of one color in one wave run back to back, in booked order.
 - Each changeover is chosen as `cheapest_path` would, except that a reserved color is never a flush.
@@ -210,14 +229,20 @@ Before it asks for any price, the call fails with `UnknownColor` if a color isn'
 `DuplicateJob` if two jobs have one name, or `TooManyColors` if a wave has more than 16 different
 colors. There's no limit on jobs or waves.
 
+A shift of 500 jobs in four waves of 16 colors, on 200 colors with every pair priced, is planned in
+under five seconds. It took about 0.6 s, and each further wave of 16 colors adds about 0.15 s. No
+speed is promised for a larger shift or palette.
+
 ## The lookup
-`cost_of` returns the price of one direct purge, as a whole number from 0 up, in any unit. It may
+The lookup returns the price of one direct purge, as a whole number from 0 up, in any unit. It may
 read a live table, and must not change it. If it fails, the call fails in the same way, so return
-none only for a purge that the line can't do.
+none only for a purge that the line can't do. A price that may be negative is checked at run time,
+and panics in your lookup, where it becomes a `Cost`.
 
 A call asks for each price at most once and keeps none for later, so its answer is right for the
-prices that it was given. With n colors, a path takes at most n × (n − 1) lookups. A shift
-reads the whole table first, however few jobs it has, which takes up to 2 × n × (n − 1).
+prices that it was given. If the table changes, a price may be out of date by the time that the call
+returns. With n colors, a path takes at most n × (n − 1) lookups. A shift reads the whole table
+first, however few jobs it has, which takes up to 2 × n × (n − 1).
 
 ### In a command or a server
 The compiler refuses a lookup that changes its table or a variable, apart from the cases under
@@ -262,58 +287,50 @@ You never get part of an answer, but you get none at all if the calling code is 
 - A caller in another language may abort the call that it made.
 
 ## What's proved
-These are proved of both path functions, for any palette and whatever the lookup answers, even if it
-waits, it fails or its prices change during the call:
-- A path leads from the one color to the other, and never visits the same color twice.
+These rules are proved for any palette and any shift, and whatever the lookup answers, even if it
+waits, it fails or its prices change during the call. "Cheaper" means at the prices that it gave,
+and no price that it wasn't asked for could change the answer. So if the table stays the same, you
+get the cheapest answer in the table.
+
+Every path keeps these rules, whether it comes from a path call or is one of a shift's changeovers:
+- It leads from the one color to the other, and never visits the same color twice.
+- Outside a test booth, every dark-to-light step is a full purge. So there's a full purge somewhere
+  between any dark color and any light one that comes after it.
 - A step with no purge costs 0, and only joins two colors of one family, whose name isn't blank.
   Every step within a family takes no purge, except one from dark to light outside a test booth.
 - Each other step is a purge that the lookup offered during the call, at the price that it gave, and
   the path's cost is the sum of its steps.
-- No path is cheaper at the prices that the lookup gave, and none that costs the same has fewer
-  steps. No price that it wasn't asked for could change that. Outside a test booth, only paths that
-  keep the dark-to-light rule count.
-- The answer is none exactly when the families and the lookup's answers leave no such path.
-- No price is asked for twice, none from a color to itself or where no purge is needed, and at most
-  n × (n − 1) in all.
-- The call fails exactly when a name isn't in the palette or the lookup fails. An unknown name is
-  reported as an `UnknownColor` with that name, and nothing is asked for after a lookup has failed.
-- The call doesn't panic unless the lookup does. It ends, if the lookup ends without waiting.
+- No path that keeps the rules is cheaper, and none that costs the same has fewer steps. In a shift,
+  a path through a reserved color doesn't count.
 
-If the table stays the same during the call, it's proved that you get the cheapest path at the
-table's prices, in the fewest steps. If it changes, a price may be out of date by the time that the
-call returns.
+A shift's plan also keeps these:
+- It runs every job exactly once, in wave order. Jobs of one color in one wave run back to back, in
+  booked order.
+- Each changeover leads from the color in the line to the next job's, or to the closing color, and
+  none flushes with a reserved color.
+- Its cost is the sum of its changeovers, and no plan that keeps the rules is cheaper.
 
-Of `cheapest_path`, it's also proved that every dark-to-light step is a full purge, and that there's
-a full purge somewhere between any dark color and any light one that comes after it. `Palette.new`
-is proved to keep its colors, and to refuse them exactly when a name is listed twice.
-
-These are proved of `plan_shift`, for any shift and whatever the lookup answers:
-- A plan runs every job exactly once, in wave order. Jobs of one color in one wave run back to back,
-  in booked order.
-- Each changeover leads from the color in the line to the next job's, or to the closing color. None
-  visits a color twice or flushes with a reserved one, and every dark-to-light step is a full purge.
-- A step within a family takes no purge and costs 0, unless it goes from dark to light. Every other
-  step is a purge that the lookup offered, at the price that it gave. A blank name is no family.
-- Each changeover's cost is the sum of its steps, and the total is the sum of the changeovers.
-- No plan that keeps these rules is cheaper at the prices that the lookup gave, and the answer is
-  none exactly when there's no such plan.
-- No changeover could keep these rules and cost the same in fewer steps.
-- No price is asked for twice, none from a color to itself or where no purge is needed, and at most
-  2 × n × (n − 1) in all.
-- The call fails exactly when the lookup fails or the shift is refused: for an unknown color, two
-  jobs with one name, or a wave of more than 16 colors. A refusal names the color, job or wave.
-- No price is asked for in a shift that's refused, or after a lookup has failed.
+These hold for both path calls and for `plan_shift`:
+- The answer is none exactly when no path, or no plan, keeps the rules.
+- No price is asked for twice, and none from a color to itself or where no purge is needed. The
+  number of lookups is within the limits under [The lookup](#the-lookup).
+- The call fails exactly when the lookup fails, a color isn't in the palette, or a shift has two
+  jobs with one name or a wave of more than 16 colors. A refusal names the color, job or wave.
+- No price is asked for after a lookup has failed, or in a shift that's refused.
 - The call ends, if the lookup ends without waiting.
 
-It isn't proved that `plan_shift` never panics, so a program that says `must not panic` can't be
-released with a call to it. Its indexes and sums are checked at run time instead.
+`Palette.new` is proved to keep its colors, and to refuse them exactly when a name is listed twice.
+
+The two path calls are proved not to panic unless the lookup does. **That isn't proved of
+`plan_shift`,** so a program that says `must not panic` can't be released with a call to it. Its
+indexes and sums are checked at run time instead.
 
 The proofs take your word for each color's shade and family, and assume that memory doesn't run out
 and the call isn't canceled. They're made for the lookups in proved.stet, which stand for a fixed
 table, a changing one and one that's waited for. To have a rule proved for your own lookup, claim it
 on your function that calls this package.
 
-## What's checked in other ways
+## What the compiler checks
 The compiler checks a lookup only as far as [The lookup](#the-lookup) says. test/misuse.sh and
 test/remote_table.sh try that in a user's command, test/page_lookups.sh in a web page, and
 test/model_lookups.sh in a model.
@@ -322,24 +339,23 @@ The compiler refuses the test-booth function in a program that bans opt-outs, wh
 tries too. It also checks that the package offers no way into its search but `cheapest_path`,
 `plan_shift` and the test-booth function.
 
-A price that may be negative is checked at run time, and panics in your lookup, where it becomes a
-`Cost`.
+## What's only tested
+These are tested, and not proved:
+- A call ends when its lookup waits, and several planners can share one table.
+- A path or a shift carries on after a cancel or a deadline, for as long as its lookup answers.
+- A limit on CPU time stops a shift, and a page's `race` stops any of the calls.
+- A negative price panics, in a path or a shift.
+- A full purge wins over a partial one at the same price, and a tie between a shift's orders goes to
+  the job that was booked first.
+- A shift's changeover is the very path that `cheapest_path` gives, where several are as good.
+- A shift with several things wrong is refused for an unknown color first, then for two jobs with
+  one name, and then for a wave's colors.
+- A second shift asks for its prices afresh.
+- The examples above print what's shown.
+- A path through 2,000 colors is found, and the shift of 500 jobs is planned in under five seconds.
 
-These are only tested:
-- That a call ends when its lookup waits, and that several planners can share one table.
-- That a path or a shift carries on after a cancel or a deadline, for as long as its lookup answers.
-- That a limit on CPU time stops a shift, and that a page's `race` stops any of the calls.
-- That a negative price panics, in a path's lookup.
-- That a full purge wins over a partial one at the same price, and which of a shift's orders wins a
-  tie.
-- That a shift's changeover is the very path that `cheapest_path` gives, where several are as good.
-- That a palette with no families gets the same costs and orders of jobs as before there were
-  families.
-- That a second shift asks for its prices afresh.
-- That the examples above print what's shown, and that a path through 2,000 colors is found.
-- That 500 jobs in four waves of 16 colors, on 200 colors with every pair priced, are planned in
-  under five seconds. It took about 0.6 s, and each further wave of 16 colors adds about 0.15 s.
-  No speed is promised for a larger shift or palette.
+The tests also compare both path calls with a model that tries every path, and `plan_shift` with one
+that tries every order. They compare all three with a third model, for cost and steps, on 30 colors,
+and with the recorded costs and orders of 200 shops that have no families.
 
-Both path functions are also compared with a model that tries every path, and `plan_shift` with one
-that tries every order. All three are compared with a third, for cost and steps, on 30 colors.
+To check the package yourself, run `stet prove --thorough` and `stet test --thorough --scripts`.
