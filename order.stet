@@ -44,9 +44,8 @@ fn cheapest_order(waves: [Wave], shift: Shift, changeovers: Changeovers) -> List
 
   var order = List<Job>(), in_line: Str = shift.start
   for at, wave in waves {
-    // The order keeps the rules so far, and holds the jobs of the earlier waves.
-    invariant is_partial_order(order, shift.jobs)
-    invariant has_run_waves(order, waves, at)
+    invariant is_partial_order(order, shift.jobs)  // The order keeps the rules so far,
+    invariant has_run_waves(order, waves, at)      // and holds the jobs of the earlier waves.
     invariant in_line == last_color(order, shift)
     invariant least
       == plus(cost_of_jobs(order, shift, changeovers), least_from(in_line, at, outlook))
