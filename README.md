@@ -288,9 +288,9 @@ You never get part of an answer, but you get none at all if the calling code is 
 
 ## What's proved
 These rules are proved for any palette and any shift, and whatever the lookup answers, even if it
-waits, it fails or its prices change during the call. "Cheaper" means at the prices that it gave,
-and no price that it wasn't asked for could change the answer. So if the table stays the same, you
-get the cheapest answer in the table.
+waits, it fails or its prices change during the call. Paths and plans are compared at the prices
+that the lookup gave, and the rules hold whatever it would have said of the rest. So if the table
+stays the same, you get the cheapest answer in the table.
 
 Every path keeps these rules, whether it comes from a path call or is one of a shift's changeovers:
 - It leads from the one color to the other, and never visits the same color twice.
